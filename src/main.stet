@@ -1,0 +1,44 @@
+// starmatch --listen HOST:PORT --catalog FILE
+//
+// A sky catalog server with a line-based protocol. README.md lists the commands.
+import cli
+import io
+import net
+import system
+import tasks
+import server/config
+import server/listener
+import ./catalog { Catalog }
+import ./talk
+
+data Options is cli.Cli {
+  listen: net.Address,  // where students connect
+  catalog: cli.File,    // a CSV file with the columns id, ra, dec, mag and steady
+}
+
+fn load_catalog(file: cli.File) -> Catalog {
+  text = io.read_text(file.path()) catch e {
+    fail config.exit_error(2, "can't read the catalog: {e}")
+  }
+
+  Catalog.from_csv(text) catch e { fail config.exit_error(2, "bad catalog: {e.problem}") }
+}
+
+fn run_listener(address: net.Address, catalog: Catalog) {
+  has_listened = listener.serve(
+    address.host,
+    address.port,
+    talk.options,
+    port => Console.line("listening on {address.line_with_port(port)}"),
+    connection => talk.handle_connection(edit connection, catalog),
+    talk.send_goodbye,
+  )
+  if not has_listened { tasks.quit(1) }
+}
+
+// The exit code is 2 for a bad option or catalog, and 1 for any other failure.
+fn main() {
+  system.private_file_modes()  // so that this machine's other users can't read what it saves
+  options = cli.read<Options>("starmatch")
+  run_listener(options.listen, load_catalog(options.catalog))
+}

@@ -1,0 +1,10 @@
+// Why a request was refused. The client gets "ERR", the code's name and the explanation.
+
+pub type Code =
+  | unknown  // There's no such command.
+  | bad      // An argument is missing, malformed or out of range.
+  | missing  // It names something that doesn't exist.
+
+pub data Rejection { code: Code, explanation: Text }
+
+pub fn Rejection.new(code: Code, explanation: Str) -> Rejection { Rejection { code, explanation } }
