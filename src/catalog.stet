@@ -1,23 +1,35 @@
 // The supplied catalog, which doesn't change while the server runs.
 import csv
-import ./sky { Position }
+import ./bands { BandIndex }
+import ./sky { Cone, Position }
 import ./stars { Name, Star }
 
-pub type Catalog { by_id: Map<Text, Frozen<Star>> }
+pub type Catalog { by_id: Map<Text, Frozen<Star>>, index: BandIndex }
 
 pub data InvalidCatalog { problem: Text }
 
 pub fn Catalog.new(stars: [Frozen<Star>]) -> Catalog fails InvalidCatalog {
+  claim if succeeds { is_permutation(result.index.stars, stars) }
+
   var by_id = Map<Text, Frozen<Star>>()
   for star in stars {
     if by_id.has(star.id) { fail InvalidCatalog { problem: "{star.id} is listed twice" } }
     by_id[star.id] = star
   }
 
-  Catalog { by_id }
+  Catalog { by_id, index: BandIndex(stars) }
 }
 
 pub fn Catalog.star(self, id: Str) -> Frozen<Star>? { @by_id.get(id) }
+
+// Returns the stars in a cone, nearest first, and by id where they tie.
+pub fn Catalog.search(self, cone: Cone) -> List<Frozen<Star>> {
+  claim is_permutation(result, @index.stars.filter(star => cone.has(star.position)))
+
+  var found = @index.search(cone)
+  found.sort_by(star => (cone.center.squared_distance(star.position), star.id[..]))
+  found
+}
 
 // ## The catalog file
 

@@ -1,3 +1,5 @@
+import random
+
 const header = "id,ra,dec,mag,steady\n"
 
 test "columns are found by name, and extra digits are rounded" {
@@ -21,4 +23,67 @@ test "one bad row refuses the whole catalog" {
     "b,1,1",
   )
   expect Catalog.from_csv("{header}a,0,0,0,no\n{row}\n") fails InvalidCatalog { .. }
+}
+
+// ## Searches
+
+// A place as plain numbers of degrees, for a full scan that shares no code with the index.
+data Place { ra: F64, dec: F64 }
+
+fn Place.position(self) -> Position {
+  Position.read(@ra.to_fixed(9), @dec.to_fixed(9)) else panic("that's on the sky")
+}
+
+// The haversine formula.
+fn Place.arcseconds_to(self, other: Place) -> F64 {
+  across = ((@ra - other.ra) / 2.0).to_radians().sin().powi(2)
+  along = ((@dec - other.dec) / 2.0).to_radians().sin().powi(2)
+  haversine = along + across * @dec.to_radians().cos() * other.dec.to_radians().cos()
+  2.0 * min(haversine, 1.0).sqrt().asin().to_degrees() * 3600.0
+}
+
+// Picks a place within `spread` degrees of declination. Near a pole, it has any right ascension.
+fn Place.scatter(self, spread: F64, edit rng: random.Rng) -> Place {
+  dec = @dec + spread * (2.0 * rng.float() - 1.0)
+  ra_spread = if @dec.abs() + spread >= 90.0 { 180.0 } else { spread }
+  Place {
+    ra: (@ra + ra_spread * (2.0 * rng.float() - 1.0)).floor_mod(360.0).round_to(9),
+    dec: (if dec.abs() > 90.0 { 180.0.copysign(dec) - dec } else { dec }).round_to(9),
+  }
+}
+
+test "a search agrees with a full scan, at the poles and where coordinates wrap" {
+  (ra, dec) = each((0.0, 90.0), (0.0, -90.0), (0.0, 0.0), (0.0, -60.0), (180.0, 0.0), (90.0, 45.0))
+  spread = each(0.001, 0.1, 10.0, 90.0)
+  var rng = random.new(7), file: Text = header, places = List<Place>()
+  for i in 0..300 {
+    place = Place { ra, dec }.scatter(spread, edit rng)
+    file.add("{i},{place.ra.to_fixed(9)},{place.dec.to_fixed(9)},10,yes\n")
+    places.push(place)
+  }
+
+  catalog = Catalog.from_csv(file)
+  var total_found = 0
+  for _ in 0..30 {
+    center = Place { ra, dec }.scatter(spread, edit rng)
+    radius = sky.Arcseconds.from_float(rng.float() * spread * 7200.0, :down) else panic("small")
+    var expected = List<Int>()
+    for i, place in places {
+      if center.arcseconds_to(place) <= F64(radius) { expected.push(i) }
+    }
+
+    expected.sort_by(i => center.arcseconds_to(places[i]))
+    found = catalog.search(Cone(center.position(), radius))
+    expect found.map(star => "{star.id}") == expected.map(i => "{i}")
+    total_found += found.size
+  }
+
+  expect total_found > 1_000
+}
+
+test "stars at one place are listed by id, and an empty catalog finds nothing" {
+  cone = Cone(Position(0, 90), 0)
+  catalog = Catalog.from_csv("{header}c,10,90,1,no\na,360,90,1,no\nb,200,90,1,no\n")
+  expect catalog.search(cone).map(star => "{star.id}") == ["a", "b", "c"]
+  expect Catalog.from_csv(header).search(cone).is_empty()
 }
