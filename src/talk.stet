@@ -2,29 +2,24 @@
 import net
 import server/listener
 import ./catalog { Catalog }
-import ./protocol { Request }
+import ./commands { Client }
+import ./protocol
 import ./rejection { Rejection }
-import ./rows
 
 const max_line_size = 1_024
 
 pub const options: listener.Options = listener.Options { shutdown_timeout: 4s }
 
 pub fn handle_connection(edit connection: listener.Connection, catalog: Catalog) {
+  var client = Client()
   loop {
     connection.mark_idle()  // A shutdown doesn't wait for a connection that is between requests.
     line = connection.read_line(max_line_size).utf8_lossy()
-    reply = respond(protocol.parse(line), catalog) catch rejection { refusal(rejection) }
-    connection.send("{reply}\n")
-  }
-}
-
-fn respond(request: Request, catalog: Catalog) -> Text {
-  match request {
-    :star(id) => {
-      star = catalog.star(id) else fail Rejection(:missing, "the catalog has no star {id}")
-      "OK {rows.star(star)}"
+    reply = client.run(protocol.parse(line), catalog) catch Rejection(rejection) {
+      refusal(rejection)
     }
+
+    connection.send("{reply}\n")
   }
 }
 

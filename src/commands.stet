@@ -1,0 +1,46 @@
+// Carries out one client's requests.
+import cores
+import server/listener
+import ./catalog { Catalog }
+import ./cursors { Cursors, Source }
+import ./protocol { Request }
+import ./rejection { Rejection }
+import ./rows
+
+// All that a connection remembers. No other connection can reach it.
+pub type Client { cursors: Cursors = Cursors() }
+
+pub fn Client.new() -> Client { Client {} }
+
+// Returns the reply.
+pub fn Client.run(edit self, request: Request, catalog: Catalog) -> Text {
+  match request {
+    :star(id) => {
+      star = catalog.star(id) else fail Rejection(:missing, "the catalog has no star {id}")
+      "OK {rows.star(star)}"
+    }
+    :cone(cone) => {
+      found = cores.compute(() => catalog.search(cone)) else fail listener.EndReason.aborted
+      @open_cursor(:search(cone.center, found))
+    }
+    :fetch(id, size) => {
+      page = @cursors.fetch(id, size)
+      listing("OK rows={page.lines.size} left={page.rows_left}", page.lines)
+    }
+    :close(id) => {
+      @cursors.close(id)
+      "OK"
+    }
+  }
+}
+
+fn Client.open_cursor(edit self, take source: Source) -> Text {
+  total = source.size()
+  "OK cursor={@cursors.add(source)} total={total}"
+}
+
+fn listing(status: Str, lines: [Text]) -> Text {
+  var reply: Text = status
+  for line in lines { reply.add("\n{line}") }
+  reply
+}

@@ -1,0 +1,67 @@
+// A connection's open cursors. Each gives out, a page at a time, the rows that there were when it
+// was opened.
+import ./rejection { Rejection }
+import ./rows
+import ./sky { Position }
+import ./stars { Star }
+
+const max_open_cursors = 8
+
+pub const max_page_size = 10_000
+pub type PageSize = Int where 1 <= it <= max_page_size
+pub type CursorId = distinct Int
+
+// A search may find the whole catalog, so its rows are only written out as they're fetched.
+pub type Source = search(center: Position, found: List<Frozen<Star>>)
+
+pub fn Source.size(self) -> Size {
+  match self {
+    :search(_, found) => found.size
+  }
+}
+
+fn Source.lines(self, start: Size, end: Size) -> List<Text> {
+  match self {
+    :search(center, found) => found[start..end].map(star => rows.found_star(star, center))
+  }
+}
+
+type Cursor { source: Source, fetched: Size = 0 }
+
+pub type Cursors { open: Map<CursorId, Cursor> = Map(), opened_so_far: Int = 0 }
+
+pub fn Cursors.new() -> Cursors { Cursors {} }
+
+pub fn Cursors.add(edit self, take source: Source) -> CursorId {
+  if @open.size >= max_open_cursors {
+    ids = @open.keys().sorted().map(id => "{id}").join(" ")
+    fail Rejection(:limit, "too many cursors are open, so CLOSE one of {ids}")
+  }
+
+  @opened_so_far += 1
+  id = CursorId(@opened_so_far)
+  @open[id] = Cursor { source }
+  id
+}
+
+pub data Page { lines: List<Text>, rows_left: Size }
+
+// A cursor closes by itself after its last page.
+pub fn Cursors.fetch(edit self, id: CursorId, size: PageSize) -> Page {
+  edit cursor = @open.get(id) else fail not_open(id)
+  end = min(cursor.fetched + size, cursor.source.size())
+  page = Page {
+    lines: cursor.source.lines(cursor.fetched, end),
+    rows_left: cursor.source.size() - end,
+  }
+
+  cursor.fetched = end
+  if page.rows_left == 0 { @close(id) }
+  page
+}
+
+pub fn Cursors.close(edit self, id: CursorId) {
+  if @open.swap_remove(id) is none { fail not_open(id) }
+}
+
+fn not_open(id: CursorId) -> Rejection { Rejection(:missing, "cursor {id} isn't open") }

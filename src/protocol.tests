@@ -1,0 +1,28 @@
+test "an argument that's malformed or out of range is refused" {
+  line = each(
+    "CONE 1 2",
+    "CONE -1 0 1",
+    "CONE 0 -90.001 1",
+    "CONE 0 0 -1",
+    "CONE 0 0 648001",
+    "CONE 1e300 0 1",
+    "CONE 0 NaN 1",
+    "CONE 0 0 inf",
+    "FETCH 1 0",
+    "FETCH 1 10001",
+    "CLOSE 99999999999999999999",
+  )
+  expect parse(line) fails Rejection { code: :bad, .. }
+}
+
+type Word = number(F64) | whole(Int) | other(Text)
+
+test "no request makes the parser panic" (verb: Verb, words: List<Word>) {
+  arguments = words.map(word => match word {
+    :number(number) => "{number}"
+    :whole(number) => "{number}"
+    :other(text) => text
+  })
+
+  _ = parse("{verb.name} {arguments.join(" ")}") catch _ { return }
+}
