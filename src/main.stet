@@ -1,4 +1,4 @@
-// starmatch --listen HOST:PORT --catalog FILE
+// TOKENS=NAME:TOKEN,… starmatch --listen HOST:PORT --catalog FILE
 //
 // A sky catalog server with a line-based protocol. README.md lists the commands.
 import cli
@@ -9,6 +9,7 @@ import tasks
 import server/config
 import server/listener
 import ./catalog { Catalog }
+import ./stars { Name }
 import ./talk
 
 data Options is cli.Cli {
@@ -24,21 +25,30 @@ fn load_catalog(file: cli.File) -> Catalog {
   Catalog.from_csv(text) catch e { fail config.exit_error(2, "bad catalog: {e.problem}") }
 }
 
-fn run_listener(address: net.Address, catalog: Catalog) {
+fn load_tokens() -> config.Tokens {
+  tokens = config.tokens_from_env("TOKENS")
+  if tokens.names().any(name => Name.of(name) is none) {
+    fail config.exit_error(2, "a name in TOKENS must be 1 to 64 ASCII characters, and no spaces")
+  }
+
+  tokens
+}
+
+fn run_listener(address: net.Address, tokens: config.Tokens, catalog: Catalog) {
   has_listened = listener.serve(
     address.host,
     address.port,
     talk.options,
     port => Console.line("listening on {address.line_with_port(port)}"),
-    connection => talk.handle_connection(edit connection, catalog),
+    connection => talk.handle_connection(edit connection, tokens, catalog),
     talk.send_goodbye,
   )
   if not has_listened { tasks.quit(1) }
 }
 
-// The exit code is 2 for a bad option or catalog, and 1 for any other failure.
+// The exit code is 2 for a bad option, token or catalog, and 1 for any other failure.
 fn main() {
   system.private_file_modes()  // so that this machine's other users can't read what it saves
   options = cli.read<Options>("starmatch")
-  run_listener(options.listen, load_catalog(options.catalog))
+  run_listener(options.listen, load_tokens(), load_catalog(options.catalog))
 }

@@ -1,23 +1,58 @@
 // These tests run the real main on a simulated network, disk and clock.
-import server/scenarios { checkpoint, send_sigterm, write_bytes }
+import server/scenarios { checkpoint, send_sigterm, wait, write_bytes }
 
 with scenarios
 
 const sample_catalog: [u8] = embed "../sample/catalog.csv"
 
+// Starts the server, with Ann and Bo each logged in on a connection that has their name.
 fn with_server(scenario: fn()) {
   scenarios.run(
     main,
-    settings: ["--listen", "127.0.0.1:8090", "--catalog", "catalog.csv"],
+    settings: [
+      "TOKENS=ann:{token("ann")},bo:{token("bo")}",
+      "--listen",
+      "127.0.0.1:8090",
+      "--catalog",
+      "catalog.csv",
+    ],
     files: [("catalog.csv", sample_catalog)],
-    scenario,
+    () => {
+      for student in ["ann", "bo"] { log_in(student, student) }
+      scenario()
+    },
   )
+}
+
+fn token(student: Str) -> Text { "{student}-0123456789abcdef" }
+
+fn log_in(connection: Str, student: Str) {
+  expect send(connection, "LOGIN {token(student)}") == "OK {student}"
 }
 
 // Sends a request on the named connection, which stays open. Returns the reply, which is empty if
 // there wasn't one.
 fn send(connection: Str, request: Str) -> Text {
   write_bytes(connection, "{request}\n", 10s).bytes().utf8_lossy().trim_end()
+}
+
+test "nothing is served without a valid token" {
+  (line, explanation) =
+    each(("STAR mira", "begin with LOGIN TOKEN"), ("LOGIN ann", "that token isn't known"))
+  with_server(() => {
+    reply = write_bytes("stranger", "{line}\nLOGIN {token("ann")}\nSTAR mira\n", 10s)
+    expect reply.bytes() == "ERR denied {explanation}\n"
+    expect reply.is_closed()
+  })
+}
+
+test "a connection lasts until QUIT, or an hour of silence" {
+  with_server(() => {
+    wait(59m, jumps: 2)
+    expect send("ann", "\r\nquit\r\nSTAR mira") == "BYE"
+    wait(2m, jumps: 2)
+    expect write_bytes("bo", "", 1s).bytes() == "BYE timed out\n"
+  })
 }
 
 test "a star is looked up by its id" {

@@ -19,6 +19,16 @@ table Verb | arguments: Str {
   close    | "CURSOR"
 }
 
+// Returns the token.
+pub fn parse_login(line: Str) -> Text {
+  match line.words().list() {
+    [verb, token] if verb.equals_no_case_ascii("LOGIN") => token
+    else => fail Rejection(:denied, "begin with LOGIN TOKEN")
+  }
+}
+
+pub fn is_only(line: Str, keyword: Str) -> Bool { line.trim().equals_no_case_ascii(keyword) }
+
 pub fn parse(line: Str) -> Request {
   words = line.words().list()
   verb = Verb.from_name((words.first() else "").lower_ascii())

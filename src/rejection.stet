@@ -1,6 +1,7 @@
 // Why a request was refused. The client gets "ERR", the code's name and the explanation.
 
 pub type Code =
+  | denied   // The client hasn't logged in.
   | unknown  // There's no such command.
   | bad      // An argument is missing, malformed or out of range.
   | missing  // It names something that doesn't exist.

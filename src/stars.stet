@@ -7,7 +7,7 @@ pub type Magnitude = Decimal(3)
 // The range leaves out 99, which photometry programs write when they have no measurement.
 pub type Measured = Magnitude where -50 <= it <= 50
 
-// Names a star or an image. It's one word of the protocol.
+// Names a star, an image or a student. It's one word of the protocol.
 pub type Name = Text where is_name(it)
 
 fn is_name(text: Str) -> Bool { 1 <= text.size <= 64 and text.bytes.all(c => c is '!'..='~') }
