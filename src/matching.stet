@@ -1,0 +1,176 @@
+// Matches one image's detections to stars. Other modules can't write a match's fields.
+import ./catalog { Catalog }
+import ./rejection { Rejection }
+import ./sky { Cone, Position, Radius }
+import ./stars { Measured, Star }
+
+// `magnitude` is as the instrument measured it, before calibration.
+pub data Detection { position: Position, magnitude: Measured }
+
+// The stars within the match radius of a detection, nearest first.
+type Candidates = List<Frozen<Star>>
+
+spec fn includes(candidates: [Frozen<Star>], id: Str) -> Bool {
+  any star in candidates { star.id == id }
+}
+
+// Whether a detection has just one candidate, which no other detection has.
+spec fn is_unrivaled(all: [Candidates], at: Int) -> Bool {
+  0 <= at < all.size
+    and all[at].size == 1
+    and every other in 0..all.size { other == at or not includes(all[other], all[at][0].id) }
+}
+
+// ## One detection
+
+pub type Match {
+  pub readonly detection: Detection,
+  pub readonly candidates: Candidates,
+  pub readonly is_clear: Bool,
+}
+  claim if @is_clear { @candidates.size == 1 }
+
+pub fn Match.is_ambiguous(self) -> Bool { not @is_clear and not @candidates.is_empty() }
+
+// The star that this detection would be committed to.
+pub fn Match.accepted_star(self) -> Frozen<Star>? {
+  if @is_clear { @candidates[0] } else { none }
+}
+
+// ## One image
+
+pub type Matches { pub readonly all: List<Match> }
+  // **One each.** Within one image, no star receives two detections.
+  claim every i, first in @all {
+    every j, second in @all {
+      if i != j and first.accepted_star() is some(star) and second.accepted_star() is some(other) {
+        star.id != other.id
+      }
+    }
+  }
+
+// Fails if the detections have more than `max_candidates` candidates between them.
+pub fn match_detections(
+  detections: [Detection],
+  radius: Radius,
+  catalog: Catalog,
+  max_candidates: Int,
+) -> Matches {
+  claim if succeeds {
+    result.all.size == detections.size and every i, each in result.all {
+      each.detection == detections[i]
+        and each.candidates == catalog.search(Cone(detections[i].position, radius))
+    }
+  }
+
+  // **Ambiguity.** A match is clear exactly when it has no rival, among stars or detections.
+  claim if succeeds {
+    every i, each in result.all {
+      each.is_clear == is_unrivaled(result.all.map(one => one.candidates), i)
+    }
+  }
+
+  candidates = find_candidates(detections, radius, catalog, max_candidates)
+  is_clear = find_clear(candidates)
+  Matches {
+    all: List.filled_by(detections.size, i => Match {
+      detection: detections[i],
+      candidates: candidates[i],
+      is_clear: is_clear[i],
+    }),
+  }
+}
+
+fn find_candidates(
+  detections: [Detection],
+  radius: Radius,
+  catalog: Catalog,
+  max_candidates: Int,
+) -> List<Candidates> {
+  claim if succeeds {
+    result.size == detections.size and every i, found in result {
+      found == catalog.search(Cone(detections[i].position, radius))
+    }
+  }
+
+  var all = List<Candidates>(), total = 0
+  for detection in detections {
+    found = catalog.search(Cone(detection.position, radius))
+    total += found.size
+    if total > max_candidates {
+      fail Rejection(:limit, "too many stars are near these detections, so try a smaller radius")
+    }
+
+    all.push(found)
+  }
+
+  all
+}
+
+// The first and last detections that have a star as a candidate.
+data Suitors { first: Int, last: Int }
+
+fn add_suitor(edit suitors: Map<Text, Suitors>, at: Int, candidates: [Frozen<Star>]) {
+  claim every id: Text {
+    suitors.get(id)
+      == if includes(candidates, id) {
+        some(Suitors { first: (old suitors).get(id)?.first else at, last: at })
+      } else {
+        (old suitors).get(id)
+      }
+  }
+
+  for done, star in candidates {
+    invariant every id: Text {
+      suitors.get(id)
+        == if includes(candidates[..done], id) {
+          some(Suitors { first: (old suitors).get(id)?.first else at, last: at })
+        } else {
+          (old suitors).get(id)
+        }
+    }
+
+    suitors[star.id] = Suitors { first: suitors.get(star.id)?.first else at, last: at }
+  }
+}
+
+// Whether `suitors` is right for the first `count` detections.
+spec fn describes(suitors: Map<Text, Suitors>, all: [Candidates], count: Int) -> Bool {
+  count <= all.size
+    and every id: Text {
+      if suitors.get(id) is some(found) {
+        0 <= found.first <= found.last < count
+          and includes(all[found.first], id)
+          and includes(all[found.last], id)
+      }
+    }
+    and every id: Text {
+      every i in 0..count {
+        if includes(all[i], id) {
+          suitors.get(id) is some(found) and found.first <= i <= found.last
+        }
+      }
+    }
+}
+
+fn find_clear(all: [Candidates]) -> List<Bool> {
+  claim result.size == all.size and every i, is_clear in result { is_clear == is_unrivaled(all, i) }
+
+  var suitors = Map<Text, Suitors>()
+  for at, candidates in all {
+    invariant describes(suitors, all, at)
+
+    add_suitor(edit suitors, at, candidates)
+  }
+
+  List.filled_by(all.size, at => is_only_suitor(suitors, all, at))
+}
+
+fn is_only_suitor(suitors: Map<Text, Suitors>, all: [Candidates], at: Size) -> Bool {
+  proved require at < all.size and describes(suitors, all, all.size)
+  claim result == is_unrivaled(all, at)
+
+  [star] = all[at][..] else return false
+  prove includes(all[at], star.id)
+  suitors[star.id].first == suitors[star.id].last
+}
