@@ -6,9 +6,10 @@ import ./cursors { Cursors, Source }
 import ./protocol { Request }
 import ./rejection { Rejection }
 import ./rows
+import ./session { Session }
 
 // All that a connection remembers. No other connection can reach it.
-pub type Client { cursors: Cursors = Cursors() }
+pub type Client { session: Session = Session(), cursors: Cursors = Cursors() }
 
 pub fn Client.new() -> Client { Client {} }
 
@@ -22,6 +23,18 @@ pub fn Client.run(edit self, request: Request, catalog: Catalog) -> Text {
     :cone(cone) => {
       found = cores.compute(() => catalog.search(cone)) else fail listener.EndReason.aborted
       @open_cursor(:search(cone.center, found))
+    }
+    :upload(upload) => {
+      image =
+        cores.compute(() => @session.prepare(upload, catalog)) else fail listener.EndReason.aborted
+      reply = "OK {rows.summary(image)}"
+      @session.add(image)
+      reply
+    }
+    :images => @open_cursor(:written(@session.images.map(image => rows.summary(image))))
+    :discard(name) => {
+      @session.discard(name)
+      "OK"
     }
     :fetch(id, size) => {
       page = @cursors.fetch(id, size)

@@ -12,16 +12,18 @@ pub type PageSize = Int where 1 <= it <= max_page_size
 pub type CursorId = distinct Int
 
 // A search may find the whole catalog, so its rows are only written out as they're fetched.
-pub type Source = search(center: Position, found: List<Frozen<Star>>)
+pub type Source = written(List<Text>) | search(center: Position, found: List<Frozen<Star>>)
 
 pub fn Source.size(self) -> Size {
   match self {
+    :written(lines) => lines.size
     :search(_, found) => found.size
   }
 }
 
 fn Source.lines(self, start: Size, end: Size) -> List<Text> {
   match self {
+    :written(lines) => copy lines[start..end]
     :search(center, found) => found[start..end].map(star => rows.found_star(star, center))
   }
 }

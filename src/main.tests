@@ -117,3 +117,71 @@ test "a shutdown doesn't wait for an idle client" {
     expect checkpoint().at - since.at < 1000
   })
 }
+
+// ## Sessions
+
+// The instrument reads 2 magnitudes too bright. These are three references, mira in outburst, one
+// that's between the twins, and one that isn't in the catalog.
+const detections = """
+  359.9901 10 8.01
+  0.01 10.0001 9
+  0 10.02 9.98
+  359.9999 10 9.5
+  0.03 10.0302 10.2
+  0.05 10.05 13
+  """
+
+const dusk = "2027-01-06T22:15:00.000Z"
+
+fn upload(connection: Str, image: Str, taken: Str = dusk, lines: Str = detections) -> Text {
+  send(connection, "UPLOAD {image} {taken}\n{lines}\nEND")
+}
+
+// Opens a cursor, and returns all of its rows.
+fn rows_of(connection: Str, request: Str) -> List<Text> {
+  reply = send(connection, request)
+  ["OK", cursor, total] = reply.words().list() else panic("{request} gave {reply}")
+  page = send(connection, "FETCH {cursor.trim_prefix("cursor=")}")
+  expect page.lines()[0] == "OK rows={total.trim_prefix("total=")} left=0"
+  page.lines()[1..].map(line => "{line}")
+}
+
+test "an upload is matched and calibrated" {
+  with_server(() => {
+    summary = "image=m1 taken={dusk} detections=6 matched=4 ambiguous=1 unmatched=1"
+      + " references=3 offset=2.000 scatter=0.010"
+    expect upload("ann", "m1") == "OK {summary}"
+    expect upload("ann", "m1") == "ERR exists this session already has an image m1"
+    expect rows_of("ann", "IMAGES") == [summary]
+  })
+}
+
+test "an upload can set the match radius" {
+  with_server(() => {
+    expect send("ann", "UPLOAD m1 {dusk} 0.8\n{detections}\nEND").contains("matched=5 ambiguous=0")
+  })
+}
+
+test "a bad upload gets one reply and leaves nothing, and its lines aren't run as commands" {
+  with_server(() => {
+    expect upload("ann", "m1", lines: "0 10 9\n0 91 9\nQUIT")
+      == "ERR bad detection 2: RA is 0 to 360 degrees, and DEC is -90 to 90"
+    expect upload("ann", "m1", lines: "0 10 99") == "ERR bad detection 1: a magnitude is -50 to 50"
+    expect upload("ann", "m1", taken: "tonight") == "ERR bad a time looks like 2027-01-06T22:15:00Z"
+    expect rows_of("ann", "IMAGES").is_empty()
+  })
+}
+
+test "only its own connection sees a session" {
+  with_server(() => {
+    expect upload("ann", "m1").starts_with("OK")
+    log_in("ann-again", "ann")
+    for other in ["bo", "ann-again"] {
+      expect rows_of(other, "IMAGES").is_empty()
+      expect send(other, "DISCARD m1") == "ERR missing this session has no image m1"
+    }
+
+    expect send("ann", "DISCARD m1") == "OK"
+    expect rows_of("ann", "IMAGES").is_empty()
+  })
+}

@@ -30,7 +30,11 @@ pub type Match {
 }
   claim if @is_clear { @candidates.size == 1 }
 
-pub fn Match.is_ambiguous(self) -> Bool { not @is_clear and not @candidates.is_empty() }
+pub type Status = matched | ambiguous | unmatched
+
+pub fn Match.status(self) -> Status {
+  if @is_clear { :matched } else if @candidates.is_empty() { :unmatched } else { :ambiguous }
+}
 
 // The star that this detection would be committed to.
 pub fn Match.accepted_star(self) -> Frozen<Star>? {
@@ -39,7 +43,7 @@ pub fn Match.accepted_star(self) -> Frozen<Star>? {
 
 // ## One image
 
-pub type Matches { pub readonly all: List<Match> }
+pub type Matches { pub readonly all: List<Match>, pub readonly candidate_count: Int }
   // **One each.** Within one image, no star receives two detections.
   claim every i, first in @all {
     every j, second in @all {
@@ -72,13 +76,13 @@ pub fn match_detections(
 
   candidates = find_candidates(detections, radius, catalog, max_candidates)
   is_clear = find_clear(candidates)
-  Matches {
-    all: List.filled_by(detections.size, i => Match {
-      detection: detections[i],
-      candidates: candidates[i],
-      is_clear: is_clear[i],
-    }),
-  }
+  all = List.filled_by(detections.size, i => Match {
+    detection: detections[i],
+    candidates: candidates[i],
+    is_clear: is_clear[i],
+  })
+
+  Matches { all, candidate_count: candidates.sum(found => found.size) }
 }
 
 fn find_candidates(

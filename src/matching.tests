@@ -3,7 +3,7 @@ import ./helpers { detection_at, match_nearby, star_at }
 fn Matches.outcomes(self) -> List<Text> {
   @all.map(each => {
     if each.accepted_star() is some(star) { return "{star.id}" }
-    if each.is_ambiguous() { "?" } else { "-" }
+    if each.status() is :ambiguous { "?" } else { "-" }
   })
 }
 

@@ -1,20 +1,30 @@
 // Parses a line into a request. README.md describes the commands.
+import time
 import ./cursors { CursorId, PageSize }
+import ./matching { Detection }
 import ./rejection { Rejection }
+import ./session { Upload }
 import ./sky { Arcseconds, Cone, Position, Radius }
 import ./stars { Name }
 
 const default_page_size = 100
+const default_match_radius: Radius = 2
 
 pub type Request =
   | star(id: Name)
   | cone(Cone)
+  | upload(Upload)
+  | images
+  | discard(image: Name)
   | fetch(id: CursorId, size: PageSize)
   | close(id: CursorId)
 
 table Verb | arguments: Str {
   star     | "STAR_ID"
   cone     | "RA DEC RADIUS"
+  upload   | "IMAGE TIME [RADIUS], then a line for each detection, then END"
+  images   | ""
+  discard  | "IMAGE"
   fetch    | "CURSOR [ROWS]"
   close    | "CURSOR"
 }
@@ -29,13 +39,37 @@ pub fn parse_login(line: Str) -> Text {
 
 pub fn is_only(line: Str, keyword: Str) -> Bool { line.trim().equals_no_case_ascii(keyword) }
 
-pub fn parse(line: Str) -> Request {
+// An upload goes on for more lines, until END.
+pub fn begins_upload(line: Str) -> Bool { is_only(line.words().first() else "", "UPLOAD") }
+
+// Detections are numbered from 1.
+pub fn parse_detection(line: Str, number: Int) -> Detection {
+  parse_detection_words(line.words().list()) catch rejection {
+    fail Rejection(rejection.code, "detection {number}: {rejection.explanation}")
+  }
+}
+
+fn parse_detection_words(words: [Str]) -> Detection {
+  [ra, dec, magnitude] = words else fail Rejection(:bad, "expected RA DEC MAGNITUDE")
+  Detection {
+    position: parse_position(ra, dec),
+    magnitude: stars.read_magnitude(magnitude)
+      else fail Rejection(:bad, "a magnitude is -50 to 50"),
+  }
+}
+
+// `detections` are those that followed the line, if it begins an upload.
+pub fn parse(line: Str, take detections: List<Detection> = []) -> Request {
   words = line.words().list()
   verb = Verb.from_name((words.first() else "").lower_ascii())
     else fail Rejection(:unknown, "there's no such command")
   match (verb, words[1..]) {
     (:star, [id]) => :star(parse_name(id))
     (:cone, [ra, dec, radius]) => :cone(Cone(parse_position(ra, dec), parse_radius(radius)))
+    (:upload, [name, taken]) => parse_upload(name, taken, default_match_radius, detections)
+    (:upload, [name, taken, radius]) => parse_upload(name, taken, parse_radius(radius), detections)
+    (:images, []) => :images
+    (:discard, [name]) => :discard(parse_name(name))
     (:fetch, [id]) => :fetch(CursorId(parse_number(id)), default_page_size)
     (:fetch, [id, size]) => :fetch(CursorId(parse_number(id)), parse_page_size(size))
     (:close, [id]) => :close(CursorId(parse_number(id)))
@@ -44,6 +78,21 @@ pub fn parse(line: Str) -> Request {
 }
 
 fn Verb.usage(self) -> Text { "{@name.upper_ascii()} {@arguments}".trim_end() }
+
+fn parse_upload(
+  name: Str,
+  taken: Str,
+  radius: Radius,
+  take detections: List<Detection>,
+) -> Request {
+  :upload(Upload { name: parse_name(name), taken: parse_time(taken), radius, detections })
+}
+
+// Replies show times to the millisecond, so no more is kept.
+fn parse_time(word: Str) -> Moment {
+  moment = time.parse(word) else fail Rejection(:bad, "a time looks like 2027-01-06T22:15:00Z")
+  Moment.from_ms(moment.ms())
+}
 
 fn parse_name(word: Str) -> Name {
   Name.of(word) else fail Rejection(:bad, "a name has 1 to 64 ASCII characters")

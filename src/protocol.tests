@@ -8,6 +8,8 @@ test "an argument that's malformed or out of range is refused" {
     "CONE 1e300 0 1",
     "CONE 0 NaN 1",
     "CONE 0 0 inf",
+    "UPLOAD a 2027-02-30T00:00:00Z",
+    "UPLOAD é 2027-01-06T22:15:00Z",
     "FETCH 1 0",
     "FETCH 1 10001",
     "CLOSE 99999999999999999999",
@@ -25,4 +27,8 @@ test "no request makes the parser panic" (verb: Verb, words: List<Word>) {
   })
 
   _ = parse("{verb.name} {arguments.join(" ")}") catch _ { return }
+}
+
+test "a time is kept in UTC, to the millisecond" {
+  expect parse_time("2027-01-06T23:15:00.1239+01:00") == parse_time("2027-01-06T22:15:00.123Z")
 }

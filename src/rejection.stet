@@ -5,6 +5,7 @@ pub type Code =
   | unknown  // There's no such command.
   | bad      // An argument is missing, malformed or out of range.
   | missing  // It names something that doesn't exist.
+  | exists   // The session already has an image with that name.
   | limit    // It would go over a quota.
 
 pub data Rejection { code: Code, explanation: Text }

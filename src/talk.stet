@@ -5,8 +5,10 @@ import server/config
 import server/listener
 import ./catalog { Catalog }
 import ./commands { Client }
-import ./protocol
+import ./matching { Detection }
+import ./protocol { Request }
 import ./rejection { Rejection }
+import ./session
 import ./stars { Name }
 
 const max_line_size = 1_024
@@ -14,7 +16,7 @@ const idle_timeout_after_login = 1h
 
 pub const options: listener.Options = listener.Options {
   idle_timeout: 60s,
-  request_read_timeout: 60s,
+  request_read_timeout: 5m,
   shutdown_timeout: 4s,
 }
 
@@ -35,7 +37,7 @@ pub fn handle_connection(
     connection.mark_idle()  // A shutdown doesn't wait for a connection that is between requests.
     line = read_line(edit connection)
     if protocol.is_only(line, "QUIT") { return connection.send("BYE\n") }
-    reply = client.run(protocol.parse(line), catalog) catch Rejection(rejection) {
+    reply = client.run(read_request(edit connection, line), catalog) catch Rejection(rejection) {
       refusal(rejection)
     }
 
@@ -52,6 +54,29 @@ fn log_in(edit connection: listener.Connection, tokens: config.Tokens) -> Name {
     :invalid => fail Rejection(:denied, "that token isn't known")
     :try_later => fail Rejection(:denied, "too many wrong tokens, so try again later")
   }
+}
+
+fn read_request(edit connection: listener.Connection, first_line: Str) -> Request {
+  if not protocol.begins_upload(first_line) { return protocol.parse(first_line) }
+  protocol.parse(first_line, read_detections(edit connection))
+}
+
+// This reads through END even if it fails, so that an upload always gets just one reply.
+fn read_detections(edit connection: listener.Connection) -> List<Detection> {
+  var detections = List<Detection>()
+  loop {
+    line = read_line(edit connection)
+    if protocol.is_only(line, "END") { return detections }
+    add_detection(edit detections, line) catch rejection {
+      while not protocol.is_only(read_line(edit connection), "END") {}
+      fail rejection
+    }
+  }
+}
+
+fn add_detection(edit detections: List<Detection>, line: Str) {
+  if detections.size >= session.max_detections { fail session.too_many_detections() }
+  detections.push(protocol.parse_detection(line, detections.size + 1))
 }
 
 // Skips blank lines.
