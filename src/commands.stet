@@ -3,6 +3,7 @@ import cores
 import server/listener
 import ./catalog { Catalog }
 import ./cursors { Cursors, Source }
+import ./listings
 import ./protocol { Request }
 import ./rejection { Rejection }
 import ./rows
@@ -32,13 +33,14 @@ pub fn Client.run(edit self, request: Request, catalog: Catalog) -> Text {
       reply
     }
     :images => @open_cursor(:written(@session.images.map(image => rows.summary(image))))
+    :list(name, listing) => @open_cursor(:written(listings.list(@session.image(name), listing)))
     :discard(name) => {
       @session.discard(name)
       "OK"
     }
     :fetch(id, size) => {
       page = @cursors.fetch(id, size)
-      listing("OK rows={page.lines.size} left={page.rows_left}", page.lines)
+      with_rows("OK rows={page.lines.size} left={page.rows_left}", page.lines)
     }
     :close(id) => {
       @cursors.close(id)
@@ -52,7 +54,7 @@ fn Client.open_cursor(edit self, take source: Source) -> Text {
   "OK cursor={@cursors.add(source)} total={total}"
 }
 
-fn listing(status: Str, lines: [Text]) -> Text {
+fn with_rows(status: Str, lines: [Text]) -> Text {
   var reply: Text = status
   for line in lines { reply.add("\n{line}") }
   reply

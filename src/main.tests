@@ -185,3 +185,39 @@ test "only its own connection sees a session" {
     expect rows_of("ann", "IMAGES").is_empty()
   })
 }
+
+const outburst = "4 359.9999 10 11.500 mira 13.000 0.355"
+
+test "cursors list the matched, ambiguous and unmatched detections" {
+  with_server(() => {
+    expect upload("ann", "m1").starts_with("OK")
+    expect rows_of("ann", "MATCHES m1") == [
+      "1 359.9901 10 10.010 ref-1 10.000 0.355",
+      "2 0.01 10.0001 11.000 ref-2 11.000 0.360",
+      "3 0 10.02 11.980 ref-3 12.000 0.000",
+      outburst,
+    ]
+    expect rows_of("ann", "AMBIGUOUS m1")
+      == ["5 0.03 10.0302 12.200 twin-a 11.500 0.720 twin-b 12.200 1.080"]
+    expect rows_of("ann", "UNMATCHED m1") == ["6 0.05 10.05 15.000"]
+    expect send("bo", "MATCHES m1") == "ERR missing this session has no image m1"
+  })
+}
+
+test "a star has changed if it's brighter or fainter by at least the threshold" {
+  with_server(() => {
+    expect upload("ann", "m1").starts_with("OK")
+    expect rows_of("ann", "CHANGED m1") == [outburst]
+    expect rows_of("ann", "CHANGED m1 1.5") == [outburst]
+    expect rows_of("ann", "CHANGED m1 1.501").is_empty()
+    expect rows_of("ann", "CHANGED m1 0.01").map(row => "{row.cut(' ').0}") == ["1", "3", "4"]
+  })
+}
+
+test "an image with too few references has matches, but no brightnesses" {
+  with_server(() => {
+    expect upload("ann", "m1", lines: "0 10 9").ends_with("references=0 offset=- scatter=-")
+    expect rows_of("ann", "MATCHES m1") == ["1 0 10 - mira 13.000 0.000"]
+    expect send("ann", "CHANGED m1") == "ERR uncalibrated m1 has fewer than 3 reference stars"
+  })
+}

@@ -1,6 +1,7 @@
 // Parses a line into a request. README.md describes the commands.
 import time
 import ./cursors { CursorId, PageSize }
+import ./listings { Listing, Threshold }
 import ./matching { Detection }
 import ./rejection { Rejection }
 import ./session { Upload }
@@ -9,24 +10,30 @@ import ./stars { Name }
 
 const default_page_size = 100
 const default_match_radius: Radius = 2
+const default_threshold: Threshold = 0.2
 
 pub type Request =
   | star(id: Name)
   | cone(Cone)
   | upload(Upload)
   | images
+  | list(image: Name, listing: Listing)
   | discard(image: Name)
   | fetch(id: CursorId, size: PageSize)
   | close(id: CursorId)
 
-table Verb | arguments: Str {
-  star     | "STAR_ID"
-  cone     | "RA DEC RADIUS"
-  upload   | "IMAGE TIME [RADIUS], then a line for each detection, then END"
-  images   | ""
-  discard  | "IMAGE"
-  fetch    | "CURSOR [ROWS]"
-  close    | "CURSOR"
+table Verb  | arguments: Str {
+  star      | "STAR_ID"
+  cone      | "RA DEC RADIUS"
+  upload    | "IMAGE TIME [RADIUS], then a line for each detection, then END"
+  images    | ""
+  matches   | "IMAGE"
+  ambiguous | "IMAGE"
+  unmatched | "IMAGE"
+  changed   | "IMAGE [THRESHOLD]"
+  discard   | "IMAGE"
+  fetch     | "CURSOR [ROWS]"
+  close     | "CURSOR"
 }
 
 // Returns the token.
@@ -69,6 +76,11 @@ pub fn parse(line: Str, take detections: List<Detection> = []) -> Request {
     (:upload, [name, taken]) => parse_upload(name, taken, default_match_radius, detections)
     (:upload, [name, taken, radius]) => parse_upload(name, taken, parse_radius(radius), detections)
     (:images, []) => :images
+    (:matches, [name]) => :list(parse_name(name), :matches)
+    (:ambiguous, [name]) => :list(parse_name(name), :ambiguous)
+    (:unmatched, [name]) => :list(parse_name(name), :unmatched)
+    (:changed, [name]) => :list(parse_name(name), :changed(default_threshold))
+    (:changed, [name, threshold]) => :list(parse_name(name), :changed(parse_threshold(threshold)))
     (:discard, [name]) => :discard(parse_name(name))
     (:fetch, [id]) => :fetch(CursorId(parse_number(id)), default_page_size)
     (:fetch, [id, size]) => :fetch(CursorId(parse_number(id)), parse_page_size(size))
@@ -105,6 +117,11 @@ fn parse_number(word: Str) -> Int {
 fn parse_page_size(word: Str) -> PageSize {
   PageSize.of(parse_number(word))
     else fail Rejection(:bad, "a page has 1 to {cursors.max_page_size} rows")
+}
+
+fn parse_threshold(word: Str) -> Threshold {
+  if stars.read_magnitude(word) is some(magnitude) and magnitude > 0 { return magnitude }
+  fail Rejection(:bad, "a threshold is 0.001 to 50 magnitudes")
 }
 
 fn parse_position(ra: Str, dec: Str) -> Position {

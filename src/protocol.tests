@@ -10,6 +10,7 @@ test "an argument that's malformed or out of range is refused" {
     "CONE 0 0 inf",
     "UPLOAD a 2027-02-30T00:00:00Z",
     "UPLOAD é 2027-01-06T22:15:00Z",
+    "CHANGED a 0",
     "FETCH 1 0",
     "FETCH 1 10001",
     "CLOSE 99999999999999999999",

@@ -1,12 +1,13 @@
 // Why a request was refused. The client gets "ERR", the code's name and the explanation.
 
 pub type Code =
-  | denied   // The client hasn't logged in.
-  | unknown  // There's no such command.
-  | bad      // An argument is missing, malformed or out of range.
-  | missing  // It names something that doesn't exist.
-  | exists   // The session already has an image with that name.
-  | limit    // It would go over a quota.
+  | denied        // The client hasn't logged in.
+  | unknown       // There's no such command.
+  | bad           // An argument is missing, malformed or out of range.
+  | missing       // It names something that doesn't exist.
+  | exists        // The session already has an image with that name.
+  | uncalibrated  // The image has too few reference stars.
+  | limit         // It would go over a quota.
 
 pub data Rejection { code: Code, explanation: Text }
 

@@ -1,6 +1,6 @@
 // How results are written in replies. README.md describes the columns.
-import ./calibration
-import ./matching { Status }
+import ./calibration { Calibration }
+import ./matching { Match, Status }
 import ./session { Image }
 import ./sky { Position }
 import ./stars { Star }
@@ -11,6 +11,24 @@ pub fn star(star: Star) -> Text {
 
 pub fn found_star(found: Star, center: Position) -> Text {
   "{star(found)} {center.separation(found.position)}"
+}
+
+// Shows the detection's accepted star, or else all of its candidates.
+pub fn detection(number: Int, each: Match, calibrated: Calibration?) -> Text {
+  position = each.detection.position
+  magnitude = calibrated.map(it => it.apply(each.detection.magnitude).text()) else "-"
+  shown: List<Frozen<Star>> = if each.accepted_star() is some(one) {
+    [one]
+  } else {
+    each.candidates
+  }
+
+  var line = "{number} {position} {magnitude}"
+  for candidate in shown {
+    line.add(" {candidate.id} {candidate.magnitude} {position.separation(candidate.position)}")
+  }
+
+  line
 }
 
 pub fn summary(image: Image) -> Text {

@@ -1,4 +1,5 @@
 // A student's uploaded images, which are private until they're committed.
+import ./calibration { Calibration, min_references }
 import ./catalog { Catalog }
 import ./matching { Detection, Matches }
 import ./rejection { Rejection }
@@ -13,6 +14,11 @@ const max_candidates = 500_000
 pub data Upload { name: Name, taken: Moment, radius: Radius, detections: List<Detection> }
 
 pub data Image { name: Name, taken: Moment, matches: Matches }
+
+pub fn Image.calibration(self) -> Calibration {
+  calibration.calibrate(@matches)
+    else fail Rejection(:uncalibrated, "{@name} has fewer than {min_references} reference stars")
+}
 
 pub type Session { pub readonly images: List<Image> = [] }
 
