@@ -15,8 +15,9 @@ pub fn Calibration.apply(self, measured: Measured) -> Calibrated { measured + @o
 
 // The offset that this match asks for, if it's a reference.
 fn vote(each: Match) -> Offset? {
-  // **References.** Only a clear match to a steady star has a say.
-  claim (result is not none) == (each.is_clear and each.candidates[0].is_steady)
+  // **References.** Only a clear match to a steady star has a say. No choice makes a match clear.
+  claim (result is not none)
+    == (each.is_clear and each.candidates[0].is_steady and each.decision is not :rejected)
   claim if result is some(offset) {
     each.detection.magnitude + offset == each.candidates[0].magnitude
   }

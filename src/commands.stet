@@ -34,6 +34,14 @@ pub fn Client.run(edit self, request: Request, catalog: Catalog) -> Text {
     }
     :images => @open_cursor(:written(@session.images.map(image => rows.summary(image))))
     :list(name, listing) => @open_cursor(:written(listings.list(@session.image(name), listing)))
+    :choose(name, number, id) => {
+      @session.matches_to_edit(name).choose(number - 1, id)
+      "OK"
+    }
+    :reject(name, number) => {
+      @session.matches_to_edit(name).reject(number - 1)
+      "OK"
+    }
     :discard(name) => {
       @session.discard(name)
       "OK"

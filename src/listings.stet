@@ -7,13 +7,14 @@ import ./stars { Magnitude }
 
 pub type Threshold = Magnitude where it > 0
 
-pub type Listing = matches | ambiguous | unmatched | changed(threshold: Threshold)
+pub type Listing = matches | ambiguous | unmatched | rejected | changed(threshold: Threshold)
 
 pub fn list(image: Image, listing: Listing) -> List<Text> {
   match listing {
     :matches => rows_where(image, each => each.accepted_star() is not none)
     :ambiguous => rows_where(image, each => each.status() is :ambiguous)
     :unmatched => rows_where(image, each => each.status() is :unmatched)
+    :rejected => rows_where(image, each => each.status() is :rejected)
     :changed(threshold) => {
       calibrated = image.calibration()
       rows_where(image, each => has_changed(each, calibrated, threshold))

@@ -148,8 +148,8 @@ fn rows_of(connection: Str, request: Str) -> List<Text> {
 
 test "an upload is matched and calibrated" {
   with_server(() => {
-    summary = "image=m1 taken={dusk} detections=6 matched=4 ambiguous=1 unmatched=1"
-      + " references=3 offset=2.000 scatter=0.010"
+    summary = "image=m1 taken={dusk} detections=6 matched=4 chosen=0 ambiguous=1 unmatched=1"
+      + " rejected=0 references=3 offset=2.000 scatter=0.010"
     expect upload("ann", "m1") == "OK {summary}"
     expect upload("ann", "m1") == "ERR exists this session already has an image m1"
     expect rows_of("ann", "IMAGES") == [summary]
@@ -158,7 +158,8 @@ test "an upload is matched and calibrated" {
 
 test "an upload can set the match radius" {
   with_server(() => {
-    expect send("ann", "UPLOAD m1 {dusk} 0.8\n{detections}\nEND").contains("matched=5 ambiguous=0")
+    expect send("ann", "UPLOAD m1 {dusk} 0.8\n{detections}\nEND")
+      .contains("matched=5 chosen=0 ambiguous=0")
   })
 }
 
@@ -219,5 +220,33 @@ test "an image with too few references has matches, but no brightnesses" {
     expect upload("ann", "m1", lines: "0 10 9").ends_with("references=0 offset=- scatter=-")
     expect rows_of("ann", "MATCHES m1") == ["1 0 10 - mira 13.000 0.000"]
     expect send("ann", "CHANGED m1") == "ERR uncalibrated m1 has fewer than 3 reference stars"
+  })
+}
+
+test "a chosen star is matched, but is never a reference" {
+  with_server(() => {
+    expect upload("ann", "m1").starts_with("OK")
+    expect send("ann", "CHOOSE m1 5 mira")
+      == "ERR missing mira isn't a candidate for that detection"
+    expect send("ann", "CHOOSE m1 0 mira") == "ERR missing the image has no such detection"
+    expect send("ann", "CHOOSE m1 5 twin-a") == "OK"
+    expect rows_of("ann", "AMBIGUOUS m1").is_empty()
+    expect rows_of("ann", "CHANGED m1") == [outburst, "5 0.03 10.0302 12.200 twin-a 11.500 0.720"]
+    expect rows_of("ann", "IMAGES")[0].ends_with("references=3 offset=2.000 scatter=0.010")
+  })
+}
+
+test "a rejected reference has no say until it's chosen again" {
+  with_server(() => {
+    expect upload("ann", "m1").starts_with("OK")
+    expect send("ann", "MATCHES m1") == "OK cursor=1 total=4"
+    expect send("ann", "REJECT m1 1") == "OK"
+    expect rows_of("ann", "REJECTED m1") == ["1 359.9901 10 - ref-1 10.000 0.355"]
+
+    // A cursor that was already open keeps its rows.
+    expect send("ann", "FETCH 1 1") == "OK rows=1 left=3\n1 359.9901 10 10.010 ref-1 10.000 0.355"
+
+    expect send("ann", "CHOOSE m1 1 ref-1") == "OK"
+    expect rows_of("ann", "CHANGED m1") == [outburst]
   })
 }

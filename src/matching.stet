@@ -23,23 +23,39 @@ spec fn is_unrivaled(all: [Candidates], at: Int) -> Bool {
 
 // ## One detection
 
+// What the student has said about a detection.
+pub type Decision = undecided | chosen(Frozen<Star>) | rejected
+
 pub type Match {
   pub readonly detection: Detection,
   pub readonly candidates: Candidates,
   pub readonly is_clear: Bool,
+  pub readonly decision: Decision = :undecided,
 }
   claim if @is_clear { @candidates.size == 1 }
+  claim if @decision is :chosen(star) { @candidates.has(star) }
 
-pub type Status = matched | ambiguous | unmatched
+pub type Status = matched | chosen | ambiguous | unmatched | rejected
 
 pub fn Match.status(self) -> Status {
-  if @is_clear { :matched } else if @candidates.is_empty() { :unmatched } else { :ambiguous }
+  match @decision {
+    :rejected => :rejected
+    _ if @is_clear => :matched
+    :chosen(_) => :chosen
+    :undecided => if @candidates.is_empty() { :unmatched } else { :ambiguous }
+  }
 }
 
 // The star that this detection would be committed to.
 pub fn Match.accepted_star(self) -> Frozen<Star>? {
-  if @is_clear { @candidates[0] } else { none }
+  match @decision {
+    :undecided => if @is_clear { @candidates[0] } else { none }
+    :chosen(star) => star
+    :rejected => none
+  }
 }
+
+fn Match.holds(self, id: Str) -> Bool { @accepted_star() is some(star) and star.id == id }
 
 // ## One image
 
@@ -53,6 +69,56 @@ pub type Matches { pub readonly all: List<Match>, pub readonly candidate_count: 
     }
   }
 
+// Gives a detection one of its candidates, in place of any earlier decision about it.
+pub fn Matches.choose(edit self, index: Int, id: Str) {
+  claim succeeds
+    == (0 <= index < old @all.size
+      and includes((old @all)[index].candidates, id)
+      and every i, other in old @all { i == index or not other.holds(id) })
+  claim if succeeds {
+    @all[index].holds(id) and differ_only_in_decision(@all, old @all, index)
+  }
+
+  claim if fails { @all == old @all }
+
+  @check_exists(index)
+  star = @all[index].candidates.first_where(candidate => candidate.id == id)
+    else fail Rejection(:missing, "{id} isn't a candidate for that detection")
+  if @all.find_where(other => other.holds(id)) is some(holder) and holder != index {
+    fail Rejection(:taken, "detection {holder + 1} already has {id}")
+  }
+
+  @all[index].decision = :chosen(star)
+}
+
+// Leaves a detection out of the calibration and the commit, until a star is chosen for it.
+pub fn Matches.reject(edit self, index: Int) {
+  claim succeeds == (0 <= index < old @all.size)
+  claim if succeeds {
+    @all[index].decision is :rejected and differ_only_in_decision(@all, old @all, index)
+  }
+
+  claim if fails { @all == old @all }
+
+  @check_exists(index)
+  @all[index].decision = :rejected
+}
+
+spec fn differ_only_in_decision(after: [Match], before: [Match], index: Int) -> Bool {
+  after.size == before.size and every i, each in after {
+    each.detection == before[i].detection
+      and each.candidates == before[i].candidates
+      and each.is_clear == before[i].is_clear
+      and (i == index or each.decision == before[i].decision)
+  }
+}
+
+fn Matches.check_exists(self, index: Int) {
+  if not (0 <= index < @all.size) { fail Rejection(:missing, "the image has no such detection") }
+}
+
+// ## Matching
+
 // Fails if the detections have more than `max_candidates` candidates between them.
 pub fn match_detections(
   detections: [Detection],
@@ -63,6 +129,7 @@ pub fn match_detections(
   claim if succeeds {
     result.all.size == detections.size and every i, each in result.all {
       each.detection == detections[i]
+        and each.decision is :undecided
         and each.candidates == catalog.search(Cone(detections[i].position, radius))
     }
   }

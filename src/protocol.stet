@@ -18,6 +18,8 @@ pub type Request =
   | upload(Upload)
   | images
   | list(image: Name, listing: Listing)
+  | choose(image: Name, detection: Int, star: Name)
+  | reject(image: Name, detection: Int)
   | discard(image: Name)
   | fetch(id: CursorId, size: PageSize)
   | close(id: CursorId)
@@ -30,7 +32,10 @@ table Verb  | arguments: Str {
   matches   | "IMAGE"
   ambiguous | "IMAGE"
   unmatched | "IMAGE"
+  rejected  | "IMAGE"
   changed   | "IMAGE [THRESHOLD]"
+  choose    | "IMAGE DETECTION STAR_ID"
+  reject    | "IMAGE DETECTION"
   discard   | "IMAGE"
   fetch     | "CURSOR [ROWS]"
   close     | "CURSOR"
@@ -79,8 +84,11 @@ pub fn parse(line: Str, take detections: List<Detection> = []) -> Request {
     (:matches, [name]) => :list(parse_name(name), :matches)
     (:ambiguous, [name]) => :list(parse_name(name), :ambiguous)
     (:unmatched, [name]) => :list(parse_name(name), :unmatched)
+    (:rejected, [name]) => :list(parse_name(name), :rejected)
     (:changed, [name]) => :list(parse_name(name), :changed(default_threshold))
     (:changed, [name, threshold]) => :list(parse_name(name), :changed(parse_threshold(threshold)))
+    (:choose, [name, number, id]) => :choose(parse_name(name), parse_number(number), parse_name(id))
+    (:reject, [name, number]) => :reject(parse_name(name), parse_number(number))
     (:discard, [name]) => :discard(parse_name(name))
     (:fetch, [id]) => :fetch(CursorId(parse_number(id)), default_page_size)
     (:fetch, [id, size]) => :fetch(CursorId(parse_number(id)), parse_page_size(size))

@@ -6,6 +6,7 @@ pub type Code =
   | bad           // An argument is missing, malformed or out of range.
   | missing       // It names something that doesn't exist.
   | exists        // The session already has an image with that name.
+  | taken         // Another detection in the image has that star.
   | uncalibrated  // The image has too few reference stars.
   | limit         // It would go over a quota.
 

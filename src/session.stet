@@ -26,6 +26,11 @@ pub fn Session.new() -> Session { Session {} }
 
 pub fn Session.image(self, name: Name) -> read Image { @images[@index_of(name)] }
 
+pub fn Session.matches_to_edit(edit self, name: Name) -> edit Matches fails Rejection {
+  index = @index_of(name)
+  @images[index].matches
+}
+
 fn Session.index_of(self, name: Name) -> Size {
   @images.find_where(image => image.name == name)
     else fail Rejection(:missing, "this session has no image {name}")
