@@ -1,6 +1,8 @@
 // Carries out one client's requests.
 import cores
+import error
 import server/listener
+import server/rules
 import ./catalog { Catalog }
 import ./cursors { Cursors, Source }
 import ./listings
@@ -8,11 +10,14 @@ import ./protocol { Request }
 import ./rejection { Rejection }
 import ./rows
 import ./session { Session }
+import ./stars { Name }
+import ./state { database }
+import ./submission { Submission }
 
 // All that a connection remembers. No other connection can reach it.
-pub type Client { session: Session = Session(), cursors: Cursors = Cursors() }
+pub type Client { student: Name, session: Session = Session(), cursors: Cursors = Cursors() }
 
-pub fn Client.new() -> Client { Client {} }
+pub fn Client.new(student: Name) -> Client { Client { student } }
 
 // Returns the reply.
 pub fn Client.run(edit self, request: Request, catalog: Catalog) -> Text {
@@ -26,6 +31,7 @@ pub fn Client.run(edit self, request: Request, catalog: Catalog) -> Text {
       @open_cursor(:search(cone.center, found))
     }
     :upload(upload) => {
+      database.state().check_not_committed(@student, upload.taken, upload.name)
       image =
         cores.compute(() => @session.prepare(upload, catalog)) else fail listener.EndReason.aborted
       reply = "OK {rows.summary(image)}"
@@ -46,6 +52,7 @@ pub fn Client.run(edit self, request: Request, catalog: Catalog) -> Text {
       @session.discard(name)
       "OK"
     }
+    :commit => @commit()
     :fetch(id, size) => {
       page = @cursors.fetch(id, size)
       with_rows("OK rows={page.lines.size} left={page.rows_left}", page.lines)
@@ -54,6 +61,32 @@ pub fn Client.run(edit self, request: Request, catalog: Catalog) -> Text {
       @cursors.close(id)
       "OK"
     }
+  }
+}
+
+// The session is emptied only once its readings are on disk.
+fn Client.commit(edit self) -> Text {
+  if @session.images.is_empty() { fail Rejection(:missing, "this session has no images") }
+  submissions = @session.images.map(image => submission.submit(image))
+  save(@student, submissions)
+
+  readings = submissions.sum(each => each.readings.size)
+  undecided = @session.images.sum(image => image.matches.count(:ambiguous))
+  @session = Session()
+  "OK images={submissions.size} readings={readings} undecided={undecided}"
+}
+
+fn save(student: Name, submissions: [Submission]) {
+  database.change(
+    rules.no_caller(),
+    (state, _) => state.commit(student, submissions),
+  ) catch error.Error(e) {
+    Log.line("can't save a commit: {e}")
+    if e.had_no_effect() {
+      fail Rejection(:down, "nothing was saved, so try again later")
+    }
+
+    fail Rejection(:unsure, "it may have been saved, and it's safe to try again")
   }
 }
 

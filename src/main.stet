@@ -1,4 +1,4 @@
-// TOKENS=NAME:TOKEN,… starmatch --listen HOST:PORT --catalog FILE
+// TOKENS=NAME:TOKEN,… starmatch --listen HOST:PORT --catalog FILE [--data DIR]
 //
 // A sky catalog server with a line-based protocol. README.md lists the commands.
 import cli
@@ -8,13 +8,16 @@ import system
 import tasks
 import server/config
 import server/listener
+import server/saved_state
 import ./catalog { Catalog }
 import ./stars { Name }
+import ./state { database }
 import ./talk
 
 data Options is cli.Cli {
   listen: net.Address,  // where students connect
   catalog: cli.File,    // a CSV file with the columns id, ra, dec, mag and steady
+  data: cli.File?,      // the folder that holds the histories (data by default)
 }
 
 fn load_catalog(file: cli.File) -> Catalog {
@@ -46,9 +49,15 @@ fn run_listener(address: net.Address, tokens: config.Tokens, catalog: Catalog) {
   if not has_listened { tasks.quit(1) }
 }
 
-// The exit code is 2 for a bad option, token or catalog, and 1 for any other failure.
+// The exit code is 2 for a bad option, token or catalog, 3 if the data is in use, 4 if it's
+// damaged, and 1 for any other failure.
 fn main() {
   system.private_file_modes()  // so that this machine's other users can't read what it saves
   options = cli.read<Options>("starmatch")
-  run_listener(options.listen, load_tokens(), load_catalog(options.catalog))
+  tokens = load_tokens()
+  catalog = load_catalog(options.catalog)
+  data: Path = options.data?.path() else "data"
+  with saved_state.Store = database.open_in(data) {
+    database.upkeep().run(() => run_listener(options.listen, tokens, catalog))
+  }
 }

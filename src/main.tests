@@ -1,5 +1,8 @@
 // These tests run the real main on a simulated network, disk and clock.
-import server/scenarios { checkpoint, send_sigterm, wait, write_bytes }
+import tasks
+import server/scenarios {
+  checkpoint, power_loss, send_sigterm, set_disk_fault, start, wait, write_bytes,
+}
 
 with scenarios
 
@@ -248,5 +251,56 @@ test "a rejected reference has no say until it's chosen again" {
 
     expect send("ann", "CHOOSE m1 1 ref-1") == "OK"
     expect rows_of("ann", "CHANGED m1") == [outburst]
+  })
+}
+
+// ## Commits
+
+const already_committed = "ERR committed you've already committed m1, taken {dusk}"
+
+test "a commit ends the session, and its images can't be uploaded again, even after a power loss" {
+  with_server(() => {
+    expect upload("ann", "m1").starts_with("OK")
+    expect send("ann", "COMMIT") == "OK images=1 readings=4 undecided=1"
+    expect send("ann", "COMMIT") == "ERR missing this session has no images"
+
+    power_loss()
+    start([])
+    log_in("later", "ann")
+    expect upload("later", "m1") == already_committed
+  })
+}
+
+test "an uncalibrated image holds up the commit until it's discarded" {
+  with_server(() => {
+    expect upload("ann", "m1").starts_with("OK")
+    expect upload("ann", "cloudy", lines: "0 10 9").starts_with("OK")
+    expect send("ann", "COMMIT") == "ERR uncalibrated cloudy has fewer than 3 reference stars"
+    expect send("ann", "DISCARD cloudy") == "OK"
+    expect send("ann", "COMMIT") == "OK images=1 readings=4 undecided=1"
+  })
+}
+
+test "a commit that can't be saved keeps its session" {
+  with_server(() => {
+    expect upload("ann", "m1").starts_with("OK")
+    set_disk_fault(:full)
+    expect send("ann", "COMMIT") == "ERR down nothing was saved, so try again later"
+    set_disk_fault(:ok)
+    expect send("ann", "COMMIT") == "OK images=1 readings=4 undecided=1"
+  })
+}
+
+test "when two connections commit the same image at once, only one succeeds" {
+  with_server(() => {
+    log_in("ann-again", "ann")
+    connections = ["ann", "ann-again", "bo"]
+    for connection in connections { expect upload(connection, "m1").starts_with("OK") }
+
+    replies =
+      simulate(only: [], () => tasks.map(connections, connection => send(connection, "COMMIT")))
+    confirmed = "OK images=1 readings=4 undecided=1"
+    expect replies[..2].sorted() == [already_committed, confirmed]
+    expect replies[2] == confirmed
   })
 }

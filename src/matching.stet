@@ -69,6 +69,8 @@ pub type Matches { pub readonly all: List<Match>, pub readonly candidate_count: 
     }
   }
 
+pub fn Matches.count(self, status: Status) -> Size { @all.count(each => each.status() == status) }
+
 // Gives a detection one of its candidates, in place of any earlier decision about it.
 pub fn Matches.choose(edit self, index: Int, id: Str) {
   claim succeeds

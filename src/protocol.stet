@@ -21,6 +21,7 @@ pub type Request =
   | choose(image: Name, detection: Int, star: Name)
   | reject(image: Name, detection: Int)
   | discard(image: Name)
+  | commit
   | fetch(id: CursorId, size: PageSize)
   | close(id: CursorId)
 
@@ -37,6 +38,7 @@ table Verb  | arguments: Str {
   choose    | "IMAGE DETECTION STAR_ID"
   reject    | "IMAGE DETECTION"
   discard   | "IMAGE"
+  commit    | ""
   fetch     | "CURSOR [ROWS]"
   close     | "CURSOR"
 }
@@ -90,6 +92,7 @@ pub fn parse(line: Str, take detections: List<Detection> = []) -> Request {
     (:choose, [name, number, id]) => :choose(parse_name(name), parse_number(number), parse_name(id))
     (:reject, [name, number]) => :reject(parse_name(name), parse_number(number))
     (:discard, [name]) => :discard(parse_name(name))
+    (:commit, []) => :commit
     (:fetch, [id]) => :fetch(CursorId(parse_number(id)), default_page_size)
     (:fetch, [id, size]) => :fetch(CursorId(parse_number(id)), parse_page_size(size))
     (:close, [id]) => :close(CursorId(parse_number(id)))

@@ -8,7 +8,10 @@ pub type Code =
   | exists        // The session already has an image with that name.
   | taken         // Another detection in the image has that star.
   | uncalibrated  // The image has too few reference stars.
+  | committed     // The student has already committed that image.
   | limit         // It would go over a quota.
+  | down          // The server can't do it now, and nothing has changed.
+  | unsure        // A commit failed in a way that may still have saved it.
 
 pub data Rejection { code: Code, explanation: Text }
 

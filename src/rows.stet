@@ -33,9 +33,7 @@ pub fn detection(number: Int, each: Match, calibrated: Calibration?) -> Text {
 
 pub fn summary(image: Image) -> Text {
   var line = "image={image.name} taken={image.taken} detections={image.matches.all.size}"
-  for status in Status.all {
-    line.add(" {status.name}={image.matches.all.count(each => each.status() == status)}")
-  }
+  for status in Status.all { line.add(" {status.name}={image.matches.count(status)}") }
 
   line.add(" references={calibration.votes(image.matches).size}")
   match calibration.calibrate(image.matches) {

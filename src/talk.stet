@@ -32,7 +32,7 @@ pub fn handle_connection(
 
   connection.idle_timeout = idle_timeout_after_login
   connection.send("OK {student}\n")
-  var client = Client()
+  var client = Client(student)
   loop {
     connection.mark_idle()  // A shutdown doesn't wait for a connection that is between requests.
     line = read_line(edit connection)

@@ -1,0 +1,77 @@
+// The class's shared histories, which are saved, and the rules that every change has to follow.
+import server/saved_state
+import server/store
+import ./calibration { Calibrated, Calibration }
+import ./rejection { Rejection }
+import ./stars { Name }
+import ./submission { Submission }
+
+const max_readings_per_student = 2_000_000
+
+// The student, when the image was taken, and its name. Cameras use the same names each night.
+type ImageKey = (Name, Moment, Name)
+
+// The star, when the image was taken, the student and the image's name. So a star's readings are
+// in order of time, and it has room for only one from each image.
+pub type ReadingKey = (Name, Moment, Name, Name)
+
+pub data Reading { magnitude: Calibrated, was_chosen: Bool, commit_number: Int }
+
+data Usage { readings: Int }
+
+pub type State {
+  pub readonly commit_count: Int = 0,
+  pub readonly readings: store.Table<ReadingKey, Reading> = store.Table(),
+  images: store.Table<ImageKey, Calibration> = store.Table(),
+  usage: store.Table<Name, Usage> = store.Table(),
+}
+
+pub State is store.Tables
+
+pub const database = saved_state.Database<State>.new()
+
+pub State is saved_state.Stored {
+  // This runs after every change, and nothing is saved if a rule is broken.
+  fn rules(before: State, after: State, edit tx: saved_state.Tx) {
+    is_kept = after.readings.all_old_rows(before.readings, _ => false)
+      and after.images.all_old_rows(before.images, _ => false)
+    tx.guard_rule("what's committed is never changed or removed", is_kept)
+
+    are_from_new_images = after.readings.all_changes(before.readings, (key, _, _) => {
+      (_, taken, student, image) = key
+      after.images.has((student, taken, image)) and not before.images.has((student, taken, image))
+    })
+
+    tx.guard_rule("an image's readings are added just once", are_from_new_images)
+  }
+}
+
+pub fn State.check_not_committed(self, student: Name, taken: Moment, image: Name) {
+  if @images.has((student, taken, image)) {
+    fail Rejection(:committed, "you've already committed {image}, taken {taken}")
+  }
+}
+
+// If this fails, discard the State, since some of the images may have been added.
+pub fn State.commit(edit self, student: Name, submissions: [Submission]) {
+  total = (@usage.get(student)?.readings else 0) + submissions.sum(each => each.readings.size)
+  if total > max_readings_per_student {
+    fail Rejection(:limit, "a student can commit {max_readings_per_student} readings in all")
+  }
+
+  @usage.put(student, Usage { readings: total })
+  @commit_count += 1
+  for each in submissions { @add_image(student, each) }
+}
+
+fn State.add_image(edit self, student: Name, submitted: Submission) {
+  @check_not_committed(student, submitted.taken, submitted.image)
+  @images.insert((student, submitted.taken, submitted.image), submitted.calibration)
+  for reading in submitted.readings {
+    @readings.insert((reading.star, submitted.taken, student, submitted.image), Reading {
+      magnitude: reading.magnitude,
+      was_chosen: reading.was_chosen,
+      commit_number: @commit_count,
+    })
+  }
+}

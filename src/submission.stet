@@ -1,0 +1,60 @@
+// Works out what a commit adds to the histories.
+import ./calibration { Calibrated, Calibration }
+import ./matching { Match, Matches }
+import ./session { Image }
+import ./stars { Name }
+
+pub data Accepted { star: Name, magnitude: Calibrated, was_chosen: Bool }
+
+// One image's part of a commit.
+pub data Submission {
+  image: Name,
+  taken: Moment,
+  calibration: Calibration,
+  readings: List<Accepted>,
+}
+
+// Fails if the image isn't calibrated.
+pub fn submit(image: Image) -> Submission {
+  claim succeeds == (calibration.calibrate(image.matches) is not none)
+  claim if succeeds {
+    calibration.calibrate(image.matches) == result.calibration
+      and result.readings == image.matches.all.filter_map(each => accept(each, result.calibration))
+  }
+
+  // No star gets two readings from one image.
+  claim if succeeds {
+    every i, first in result.readings {
+      every j, second in result.readings { i == j or first.star != second.star }
+    }
+  }
+
+  calibrated = image.calibration()
+  Submission {
+    image: image.name,
+    taken: image.taken,
+    calibration: calibrated,
+    readings: image.matches.all.filter_map(each => accept(each, calibrated)),
+  }
+}
+
+fn accept(each: Match, calibrated: Calibration) -> Accepted? {
+  // **Choices.** A detection that isn't a clear match goes only to the star that was chosen for it.
+  claim if result is some(reading) and not each.is_clear {
+    each.decision is :chosen(star) and reading.star == star.id
+  }
+
+  claim if result is some(reading) and each.is_clear { reading.star == each.candidates[0].id }
+  claim (result is none)
+    == (each.decision is :rejected or (each.decision is :undecided and not each.is_clear))
+  claim if result is some(reading) {
+    reading.magnitude == each.detection.magnitude + calibrated.offset
+  }
+
+  star = try each.accepted_star()
+  Accepted {
+    star: star.id,
+    magnitude: calibrated.apply(each.detection.magnitude),
+    was_chosen: not each.is_clear,
+  }
+}
