@@ -5,6 +5,7 @@ import server/listener
 import server/rules
 import ./catalog { Catalog }
 import ./cursors { Cursors, Source }
+import ./history { History }
 import ./listings
 import ./protocol { Request }
 import ./rejection { Rejection }
@@ -23,7 +24,7 @@ pub fn Client.new(student: Name) -> Client { Client { student } }
 pub fn Client.run(edit self, request: Request, catalog: Catalog) -> Text {
   match request {
     :star(id) => {
-      star = catalog.star(id) else fail Rejection(:missing, "the catalog has no star {id}")
+      star = catalog.star(id) else fail no_such_star(id)
       "OK {rows.star(star)}"
     }
     :cone(cone) => {
@@ -53,8 +54,14 @@ pub fn Client.run(edit self, request: Request, catalog: Catalog) -> Text {
       "OK"
     }
     :commit => @commit()
+    :history(id) => {
+      // A star keeps its history if a later catalog leaves it out.
+      readings = History(database.state(), id)
+      if readings.size == 0 and catalog.star(id) is none { fail no_such_star(id) }
+      @open_cursor(:history(readings))
+    }
     :fetch(id, size) => {
-      page = @cursors.fetch(id, size)
+      page = @cursors.fetch(id, size, database.state())
       with_rows("OK rows={page.lines.size} left={page.rows_left}", page.lines)
     }
     :close(id) => {
@@ -63,6 +70,8 @@ pub fn Client.run(edit self, request: Request, catalog: Catalog) -> Text {
     }
   }
 }
+
+fn no_such_star(id: Name) -> Rejection { Rejection(:missing, "the catalog has no star {id}") }
 
 // The session is emptied only once its readings are on disk.
 fn Client.commit(edit self) -> Text {

@@ -1,9 +1,11 @@
 // A connection's open cursors. Each gives out, a page at a time, the rows that there were when it
 // was opened.
+import ./history { History }
 import ./rejection { Rejection }
 import ./rows
 import ./sky { Position }
 import ./stars { Star }
+import ./state { State }
 
 const max_open_cursors = 8
 
@@ -11,20 +13,27 @@ pub const max_page_size = 10_000
 pub type PageSize = Int where 1 <= it <= max_page_size
 pub type CursorId = distinct Int
 
-// A search may find the whole catalog, so its rows are only written out as they're fetched.
-pub type Source = written(List<Text>) | search(center: Position, found: List<Frozen<Star>>)
+// A search or a history may be very long, so its rows are only written out as they're fetched.
+pub type Source =
+  | written(List<Text>)
+  | search(center: Position, found: List<Frozen<Star>>)
+  | history(History)
 
 pub fn Source.size(self) -> Size {
   match self {
     :written(lines) => lines.size
     :search(_, found) => found.size
+    :history(readings) => readings.size
   }
 }
 
-fn Source.lines(self, start: Size, end: Size) -> List<Text> {
-  match self {
+// Each page has to start where the one before it ended.
+fn Source.page(edit self, start: Size, end: Size, state: State) -> List<Text> {
+  match edit self {
     :written(lines) => copy lines[start..end]
     :search(center, found) => found[start..end].map(star => rows.found_star(star, center))
+    :history(readings) =>
+      readings.advance(state, end - start).map(((key, reading)) => rows.reading(key, reading))
   }
 }
 
@@ -49,11 +58,11 @@ pub fn Cursors.add(edit self, take source: Source) -> CursorId {
 pub data Page { lines: List<Text>, rows_left: Size }
 
 // A cursor closes by itself after its last page.
-pub fn Cursors.fetch(edit self, id: CursorId, size: PageSize) -> Page {
+pub fn Cursors.fetch(edit self, id: CursorId, size: PageSize, state: State) -> Page {
   edit cursor = @open.get(id) else fail not_open(id)
   end = min(cursor.fetched + size, cursor.source.size())
   page = Page {
-    lines: cursor.source.lines(cursor.fetched, end),
+    lines: cursor.source.page(cursor.fetched, end, state),
     rows_left: cursor.source.size() - end,
   }
 

@@ -304,3 +304,75 @@ test "when two connections commit the same image at once, only one succeeds" {
     expect replies[2] == confirmed
   })
 }
+
+// ## Histories
+
+const midnight = "2027-01-07T00:00:00.000Z"
+const dawn = "2027-01-07T05:00:00.000Z"
+
+fn upload_and_commit(connection: Str, image: Str, taken: Str) {
+  expect upload(connection, image, taken).starts_with("OK")
+  expect send(connection, "COMMIT").starts_with("OK")
+}
+
+test "the class sees calibrated readings once they're committed, oldest first" {
+  with_server(() => {
+    expect upload("ann", "m1", dawn).starts_with("OK")
+    expect rows_of("bo", "HISTORY mira").is_empty()
+    expect send("ann", "COMMIT").starts_with("OK")
+    upload_and_commit("bo", "b7", dusk)
+    expect rows_of("bo", "HISTORY mira")
+      == ["{dusk} 11.500 bo b7 matched", "{dawn} 11.500 ann m1 matched"]
+    expect send("bo", "HISTORY twin") == "ERR missing the catalog has no star twin"
+  })
+}
+
+test "an ambiguous detection is committed only if it was chosen, and a rejected one never is" {
+  with_server(() => {
+    for image in ["m1", "m2"] { expect upload("ann", image).starts_with("OK") }
+    expect send("ann", "CHOOSE m2 5 twin-b") == "OK"
+    expect send("ann", "REJECT m2 4") == "OK"
+    expect send("ann", "COMMIT") == "OK images=2 readings=8 undecided=1"
+    expect rows_of("bo", "HISTORY twin-a").is_empty()
+    expect rows_of("bo", "HISTORY twin-b") == ["{dusk} 12.200 ann m2 chosen"]
+    expect rows_of("bo", "HISTORY mira") == ["{dusk} 11.500 ann m1 matched"]
+  })
+}
+
+test "a history's cursor leaves out what's committed after it was opened" {
+  with_server(() => {
+    upload_and_commit("ann", "m1", dusk)
+    upload_and_commit("ann", "m3", dawn)
+    expect send("bo", "HISTORY mira") == "OK cursor=1 total=2"
+    expect send("bo", "FETCH 1 1") == "OK rows=1 left=1\n{dusk} 11.500 ann m1 matched"
+    upload_and_commit("ann", "m2", midnight)
+    expect send("bo", "FETCH 1") == "OK rows=1 left=0\n{dawn} 11.500 ann m3 matched"
+  })
+}
+
+test "a commit that's refused at its second image doesn't add its first" {
+  with_server(() => {
+    for image in ["m0", "m1"] { expect upload("ann", image).starts_with("OK") }
+    log_in("ann-again", "ann")
+    upload_and_commit("ann-again", "m1", dusk)
+    expect send("ann", "COMMIT") == already_committed
+    expect rows_of("bo", "HISTORY mira") == ["{dusk} 11.500 ann m1 matched"]
+  })
+}
+
+// This runs many times, with a crash, a power loss, a full disk or a failed sync at each step.
+test "whatever fails, a commit is saved whole or not at all, and a confirmed one is kept" {
+  with_server(() => {
+    for image in ["m1", "m2"] { expect upload("ann", image).starts_with("OK") }
+    reply = simulate(() => send("ann", "COMMIT"))
+
+    power_loss()
+    start([])
+    log_in("later", "bo")
+    sizes = ["ref-1", "ref-2", "ref-3", "mira"].map(id => rows_of("later", "HISTORY {id}").size)
+    was_saved = sizes == [2, 2, 2, 2]
+    expect was_saved or sizes == [0, 0, 0, 0]
+    if reply.starts_with("OK") { expect was_saved }
+    if reply.starts_with("ERR down") { expect not was_saved }
+  })
+}

@@ -22,6 +22,7 @@ pub type Request =
   | reject(image: Name, detection: Int)
   | discard(image: Name)
   | commit
+  | history(star: Name)
   | fetch(id: CursorId, size: PageSize)
   | close(id: CursorId)
 
@@ -39,6 +40,7 @@ table Verb  | arguments: Str {
   reject    | "IMAGE DETECTION"
   discard   | "IMAGE"
   commit    | ""
+  history   | "STAR_ID"
   fetch     | "CURSOR [ROWS]"
   close     | "CURSOR"
 }
@@ -93,6 +95,7 @@ pub fn parse(line: Str, take detections: List<Detection> = []) -> Request {
     (:reject, [name, number]) => :reject(parse_name(name), parse_number(number))
     (:discard, [name]) => :discard(parse_name(name))
     (:commit, []) => :commit
+    (:history, [id]) => :history(parse_name(id))
     (:fetch, [id]) => :fetch(CursorId(parse_number(id)), default_page_size)
     (:fetch, [id, size]) => :fetch(CursorId(parse_number(id)), parse_page_size(size))
     (:close, [id]) => :close(CursorId(parse_number(id)))

@@ -4,6 +4,7 @@ import ./matching { Match, Status }
 import ./session { Image }
 import ./sky { Position }
 import ./stars { Star }
+import ./state { Reading, ReadingKey }
 
 pub fn star(star: Star) -> Text {
   "{star.id} {star.position} {star.magnitude} {if star.is_steady { "steady" } else { "other" }}"
@@ -40,4 +41,9 @@ pub fn summary(image: Image) -> Text {
     some(found) => "{line} offset={found.offset} scatter={found.scatter}"
     none => "{line} offset=- scatter=-"
   }
+}
+
+pub fn reading(key: ReadingKey, saved: Reading) -> Text {
+  (_, taken, student, image) = key
+  "{taken} {saved.magnitude} {student} {image} {if saved.was_chosen { "chosen" } else { "matched" }}"
 }
