@@ -1,0 +1,172 @@
+#!/usr/bin/env python3
+"""Runs the built server on a large catalog, with the largest sessions that its quotas allow.
+
+The test runner sets PROGRAM and PORT, and starts this in an empty folder.
+"""
+import contextlib
+import math
+import os
+import random
+import socket
+import subprocess
+import time
+from concurrent.futures import ThreadPoolExecutor
+
+PORT = int(os.environ["PORT"])
+STUDENTS = ["ann", "bo", "cy", "di"]
+TAKEN = "2027-01-06T22:15:00.000Z"
+STAR_COUNT = 1_000_000
+FIELD_COUNT = 100_000  # This many of the stars are in a grid that straddles the wrap in RA.
+
+
+def token(student):
+    return f"{student}-0123456789abcdef"
+
+
+def make_stars():
+    stars = [((i % 400 - 200) / 250 % 360, (i // 400 - 125) / 250) for i in range(FIELD_COUNT)]
+    rng = random.Random(1)
+    while len(stars) < STAR_COUNT:
+        dec = math.degrees(math.asin(rng.uniform(-1, 1)))
+        if abs(dec) > 0.6:
+            stars.append((round(rng.uniform(0, 360), 6), round(dec, 6)))
+    return stars
+
+
+def write_catalog(path, stars):
+    with open(path, "w") as file:
+        file.write("id,ra,dec,mag,steady\n")
+        file.writelines(f"s{i},{ra},{dec},12,yes\n" for i, (ra, dec) in enumerate(stars))
+
+
+@contextlib.contextmanager
+def timed(what):
+    start = time.monotonic()
+    yield
+    print(f"{time.monotonic() - start:6.2f} s  {what}", flush=True)
+
+
+def launch(catalog, port=PORT, **settings):
+    tokens = ",".join(f"{student}:{token(student)}" for student in STUDENTS)
+    command = [os.environ["PROGRAM"], "--listen", f"127.0.0.1:{port}", "--catalog", catalog]
+    environment = {**os.environ, "TOKENS": tokens, **settings}
+    return subprocess.Popen(command, env=environment, stdout=subprocess.PIPE, text=True)
+
+
+@contextlib.contextmanager
+def running(catalog, **settings):
+    """Kills the server afterward, if it's still running."""
+    server = launch(catalog, **settings)
+    try:
+        with timed("start"):
+            assert server.stdout.readline().startswith("listening on")
+        yield server
+    finally:
+        server.kill()
+        server.wait()
+
+
+class Client:
+    def __init__(self, student):
+        self.socket = socket.create_connection(("127.0.0.1", PORT), timeout=120)
+        self.replies = self.socket.makefile()
+        assert self.send(f"LOGIN {token(student)}") == f"OK {student}"
+
+    def send(self, request):
+        self.socket.sendall(f"{request}\n".encode())
+        return self.replies.readline().rstrip("\n")
+
+    def fields(self, request):
+        reply = self.send(request)
+        assert reply.startswith("OK "), reply
+        return dict(word.split("=") for word in reply.split()[1:])
+
+    def rows(self, request):
+        cursor, rows = self.fields(request)["cursor"], []
+        while True:
+            page = self.fields(f"FETCH {cursor} 10000")
+            rows += [self.replies.readline().rstrip("\n") for _ in range(int(page["rows"]))]
+            if page["left"] == "0":
+                return rows
+
+
+def upload(image, places, radius=2):
+    lines = "".join(f"{ra} {dec} 10.5\n" for ra, dec in places)
+    return f"UPLOAD {image} {TAKEN} {radius}\n{lines}END"
+
+
+def full_scan(stars, center_ra, center_dec, degrees):
+    def haversine(angle):
+        return math.sin(math.radians(angle) / 2) ** 2
+
+    scale, limit = math.cos(math.radians(center_dec)), haversine(degrees)
+    return {
+        f"s{i}"
+        for i, (ra, dec) in enumerate(stars)
+        if haversine(dec - center_dec) + scale * math.cos(math.radians(dec)) * haversine(ra - center_ra) <= limit
+    }
+
+
+def check_searches(client, stars):
+    for ra, dec, degrees in [(0, 90, 3), (200, -89, 2), (359.9, 0.1, 0.9)]:
+        found = [row.split()[0] for row in client.rows(f"CONE {ra} {dec} {degrees * 3600}")]
+        assert len(found) > 100 and sorted(found) == sorted(full_scan(stars, ra, dec, degrees))
+    with timed("search and fetch the whole sky"):
+        assert len(client.rows("CONE 0 0 648000")) == STAR_COUNT
+
+
+def check_largest_image(client, field):
+    assert client.send(upload("over", field + field[:1])).startswith("ERR limit")
+    assert client.send(upload("wide", field, radius=648000)).startswith("ERR limit")
+
+    # At this radius, nearly every detection has five candidates.
+    with timed("upload and list the most candidates"):
+        assert client.fields(upload("crowded", field, radius=15))["ambiguous"] == str(FIELD_COUNT)
+        assert len(client.rows("AMBIGUOUS crowded")) == FIELD_COUNT
+    with timed("choose 100 times"):
+        assert all(client.send(f"CHOOSE crowded {i + 1} s{i}") == "OK" for i in range(100))
+    assert client.send("DISCARD crowded") == "OK"
+
+    with timed("upload and list the most detections"):
+        assert client.fields(upload("deep", field))["offset"] == "1.500"
+        assert len(client.rows("MATCHES deep")) == FIELD_COUNT
+        assert client.rows("CHANGED deep") == []
+    with timed("commit the most detections"):
+        assert client.send("COMMIT") == f"OK images=1 readings={FIELD_COUNT} undecided=0"
+
+
+def commit_most_images(student, field):
+    client = Client(student)
+    for i in range(1000):
+        assert client.fields(upload(f"frame-{i}", field[:100]))["matched"] == "100"
+    assert len(client.rows("IMAGES")) == 1000
+    assert client.send("COMMIT") == "OK images=1000 readings=100000 undecided=0"
+
+
+def main():
+    stars = make_stars()
+    field = stars[:FIELD_COUNT]
+    write_catalog("sky.csv", stars)
+    write_catalog("field.csv", field)
+    write_catalog("bad.csv", [(0, 91)])
+    assert launch("bad.csv").wait(30) == 2
+
+    with running("sky.csv"):
+        assert launch("field.csv", port=0).wait(30) == 3  # The data is in use.
+        check_searches(Client("ann"), stars)
+        check_largest_image(Client("ann"), field)
+        with timed("three students each commit the most images"), ThreadPoolExecutor() as pool:
+            list(pool.map(lambda student: commit_most_images(student, field), STUDENTS[1:]))
+
+    # The server was killed, and comes back with a catalog that has none of the stars.
+    write_catalog("empty.csv", [])
+    with running("empty.csv") as server:
+        client = Client("bo")
+        assert client.rows(f"HISTORY s{FIELD_COUNT - 1}") == [f"{TAKEN} 12.000 ann deep matched"]
+        assert len(client.rows("HISTORY s0")) == 3001
+        server.terminate()
+        assert server.wait(30) == 0
+
+
+if __name__ == "__main__":
+    main()
