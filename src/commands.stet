@@ -1,6 +1,7 @@
 // Carries out one client's requests.
 import cores
 import error
+import tasks
 import server/listener
 import server/rules
 import ./catalog { Catalog }
@@ -28,19 +29,20 @@ pub fn Client.run(edit self, request: Request, catalog: Catalog) -> Text {
       "OK {rows.star(star)}"
     }
     :cone(cone) => {
-      found = cores.compute(() => catalog.search(cone)) else fail listener.EndReason.aborted
+      found = compute(() => catalog.search(cone))
       @open_cursor(:search(cone.center, found))
     }
     :upload(upload) => {
       database.state().check_not_committed(@student, upload.taken, upload.name)
-      image =
-        cores.compute(() => @session.prepare(upload, catalog)) else fail listener.EndReason.aborted
+      image = compute(() => @session.prepare(upload, catalog)).into_owned()
       reply = "OK {rows.summary(image)}"
       @session.add(image)
       reply
     }
-    :images => @open_cursor(:written(@session.images.map(image => rows.summary(image))))
-    :list(name, listing) => @open_cursor(:written(listings.list(@session.image(name), listing)))
+    :images =>
+      @open_cursor(:written(compute(() => @session.images.map(image => rows.summary(image)))))
+    :list(name, listing) =>
+      @open_cursor(:written(compute(() => listings.list(@session.image(name), listing))))
     :choose(name, number, id) => {
       @session.matches_to_edit(name).choose(number - 1, id)
       "OK"
@@ -71,12 +73,25 @@ pub fn Client.run(edit self, request: Request, catalog: Catalog) -> Text {
   }
 }
 
+// Runs work that may be long or large, without holding up other clients. If memory runs out, only
+// this request fails, and the session is kept.
+fn compute<T: Copy + Owned>(work: pure fn() -> T fails Rejection) -> Frozen<T> {
+  result = tasks.isolated(
+    () => cores.compute(() => Frozen.of(work()))
+  ) catch tasks.StopReport(report) {
+    if report.reason is :memory { fail Rejection(:down, "the server is short of memory") }
+    fail listener.EndReason.stopped(report.reason)
+  }
+
+  result else fail listener.EndReason.aborted
+}
+
 fn no_such_star(id: Name) -> Rejection { Rejection(:missing, "the catalog has no star {id}") }
 
 // The session is emptied only once its readings are on disk.
 fn Client.commit(edit self) -> Text {
   if @session.images.is_empty() { fail Rejection(:missing, "this session has no images") }
-  submissions = @session.images.map(image => submission.submit(image))
+  submissions = compute(() => @session.images.map(image => submission.submit(image)))
   save(@student, submissions)
 
   readings = submissions.sum(each => each.readings.size)

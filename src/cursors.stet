@@ -15,8 +15,8 @@ pub type CursorId = distinct Int
 
 // A search or a history may be very long, so its rows are only written out as they're fetched.
 pub type Source =
-  | written(List<Text>)
-  | search(center: Position, found: List<Frozen<Star>>)
+  | written(Frozen<List<Text>>)
+  | search(center: Position, found: Frozen<List<Frozen<Star>>>)
   | history(History)
 
 pub fn Source.size(self) -> Size {

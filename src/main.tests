@@ -49,6 +49,16 @@ test "nothing is served without a valid token" {
   })
 }
 
+test "a student can have eight connections at once" {
+  with_server(() => {
+    for i in 2..=8 { log_in("ann-{i}", "ann") }
+    expect send("ann-9", "LOGIN {token("ann")}") == "ERR limit you have too many connections open"
+    log_in("bo-2", "bo")
+    expect send("ann", "QUIT") == "BYE"
+    log_in("ann-10", "ann")
+  })
+}
+
 test "a connection lasts until QUIT, or an hour of silence" {
   with_server(() => {
     wait(59m, jumps: 2)

@@ -3,6 +3,7 @@ import net
 import server/auth_throttle
 import server/config
 import server/listener
+import server/slots
 import ./catalog { Catalog }
 import ./commands { Client }
 import ./matching { Detection }
@@ -14,10 +15,15 @@ import ./stars { Name }
 const max_line_size = 1_024
 const idle_timeout_after_login = 1h
 
+// With the quotas on sessions and cursors, this bounds the memory that one student can hold.
+const connections_per_student = slots.Limit { name: "connections", max_per_key: 8 }
+
 pub const options: listener.Options = listener.Options {
   idle_timeout: 60s,
   request_read_timeout: 5m,
   shutdown_timeout: 4s,
+  files_per_connection: 0,
+  memory_per_connection: 1 << 20,
 }
 
 pub fn handle_connection(
@@ -30,6 +36,14 @@ pub fn handle_connection(
     return connection.send("{refusal(rejection)}\n")
   }
 
+  slots.try_run(
+    connections_per_student,
+    student,
+    () => serve_student(edit connection, student, catalog),
+  ) else connection.send("{refusal(Rejection(:limit, "you have too many connections open"))}\n")
+}
+
+fn serve_student(edit connection: listener.Connection, student: Name, catalog: Catalog) {
   connection.idle_timeout = idle_timeout_after_login
   connection.send("OK {student}\n")
   var client = Client(student)

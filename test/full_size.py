@@ -143,6 +143,17 @@ def commit_most_images(student, field):
     assert client.send("COMMIT") == "OK images=1000 readings=100000 undecided=0"
 
 
+def check_short_of_memory(field):
+    """An upload that doesn't fit is refused, and no session is lost."""
+    request = upload("crowded", field, radius=15)
+    clients, replies = [], []
+    while not replies or replies[-1].startswith("OK"):
+        clients.append(Client(STUDENTS[len(clients) % len(STUDENTS)]))
+        replies.append(clients[-1].send(request))
+    assert len(replies) > 1 and replies[-1] == "ERR down the server is short of memory", replies
+    assert [len(client.rows("IMAGES")) for client in clients] == [1] * (len(clients) - 1) + [0]
+
+
 def main():
     stars = make_stars()
     field = stars[:FIELD_COUNT]
@@ -150,6 +161,9 @@ def main():
     write_catalog("field.csv", field)
     write_catalog("bad.csv", [(0, 91)])
     assert launch("bad.csv").wait(30) == 2
+
+    with running("field.csv", STET_MEMORY="256M"):
+        check_short_of_memory(field)
 
     with running("sky.csv"):
         assert launch("field.csv", port=0).wait(30) == 3  # The data is in use.
