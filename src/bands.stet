@@ -1,10 +1,10 @@
-// An index of stars, in 8,192 bands of declination that each cover the same area of sky. A band's
+// An index of stars, in 65,536 bands of declination that each cover the same area of sky. A band's
 // stars are sorted by x, which unlike right ascension doesn't wrap around or bunch up at a pole. So
 // a search reads one run of stars from each band that its cone touches.
 import ./sky { Cone, Coordinate, Position, sphere_radius }
 import ./stars { Star }
 
-const band_height = 1 << 28  // This is 50 arcseconds at the equator.
+const band_height = 1 << 25  // This is 6 arcseconds at the equator.
 type Band = Int where 0 <= it <= 2 * sphere_radius / band_height
 
 fn band_at(z: Coordinate) -> Band { (z + sphere_radius) / band_height }
