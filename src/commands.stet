@@ -90,6 +90,8 @@ fn no_such_star(id: Name) -> Rejection { Rejection(:missing, "the catalog has no
 
 // The session is emptied only once its readings are on disk.
 fn Client.commit(edit self) -> Text {
+  claim if succeeds { save returned _ }
+
   if @session.images.is_empty() { fail Rejection(:missing, "this session has no images") }
   submissions = compute(() => @session.images.map(image => submission.submit(image)))
   save(@student, submissions)

@@ -35,7 +35,8 @@ pub State is saved_state.Stored {
   fn rules(before: State, after: State, edit tx: saved_state.Tx) {
     is_kept = after.readings.all_old_rows(before.readings, _ => false)
       and after.images.all_old_rows(before.images, _ => false)
-    tx.guard_rule("what's committed is never changed or removed", is_kept)
+    kept_history = tx.keeps_rule("what's committed is never changed or removed", is_kept)
+    proved require kept_history
 
     are_from_new_images = after.readings.all_changes(before.readings, (key, _, _) => {
       (_, taken, student, image) = key
@@ -52,8 +53,31 @@ pub fn State.check_not_committed(self, student: Name, taken: Moment, image: Name
   }
 }
 
+spec fn State.has_saved(self, student: Name, submitted: Submission) -> Bool {
+  every reading in submitted.readings {
+    @readings.row((reading.star, submitted.taken, student, submitted.image)) is some(saved)
+      and saved.magnitude == reading.magnitude
+  }
+}
+
+spec fn State.keeps_all_of(self, earlier: State) -> Bool {
+  every key: ReadingKey {
+    earlier.readings.row(key) is none or @readings.row(key) == earlier.readings.row(key)
+  }
+    and every key: ImageKey {
+      earlier.images.row(key) is none or @images.row(key) == earlier.images.row(key)
+    }
+}
+
 // If this fails, discard the State, since some of the images may have been added.
 pub fn State.commit(edit self, student: Name, submissions: [Submission]) {
+  // **Commits.** Every submitted reading is added, and no earlier one is changed.
+  claim if succeeds {
+    every each in submissions { @has_saved(student, each) }
+  }
+
+  claim @keeps_all_of(old self)
+
   total = (@usage.get(student)?.readings else 0) + submissions.sum(each => each.readings.size)
   if total > max_readings_per_student {
     fail Rejection(:limit, "a student can commit {max_readings_per_student} readings in all")
@@ -61,10 +85,27 @@ pub fn State.commit(edit self, student: Name, submissions: [Submission]) {
 
   @usage.put(student, Usage { readings: total })
   @commit_count += 1
-  for each in submissions { @add_image(student, each) }
+  for done, each in submissions {
+    invariant @keeps_all_of(old self)
+    invariant every i in 0..done { @has_saved(student, submissions[i]) }
+
+    @add_image(student, each)
+  }
 }
 
 fn State.add_image(edit self, student: Name, submitted: Submission) {
+  claim succeeds == ((old @images).row((student, submitted.taken, submitted.image)) is none)
+
+  claim if succeeds { @has_saved(student, submitted) }
+  claim @keeps_all_of(old self)
+
+  // No other reading is added.
+  claim every key: ReadingKey {
+    @readings.row(key) == (old @readings).row(key) or any reading in submitted.readings {
+      key == (reading.star, submitted.taken, student, submitted.image)
+    }
+  }
+
   @check_not_committed(student, submitted.taken, submitted.image)
   @images.insert((student, submitted.taken, submitted.image), submitted.calibration)
   for reading in submitted.readings {
