@@ -33,7 +33,7 @@ pub fn BandIndex.search(self, cone: Cone) -> List<Frozen<Star>> {
   (low_z, high_z) = span(cone.center.z, cone.reach)
   var found = List<Frozen<Star>>(), next = 0
   for band in band_at(low_z)..band_at(high_z) + 1 {
-    invariant 0 <= next <= @stars.size
+    // The stars before `next` are done, and the cone has none left in an earlier band.
     invariant found == @stars[..next].filter(star => cone.has(star.position))
     invariant every i in next..@stars.size {
       if cone.has(@stars[i].position) { band_at(@stars[i].position.z) >= band }

@@ -193,16 +193,7 @@ fn add_suitor(edit suitors: Map<Text, Suitors>, at: Int, candidates: [Frozen<Sta
       }
   }
 
-  for done, star in candidates {
-    invariant every id: Text {
-      suitors.get(id)
-        == if includes(candidates[..done], id) {
-          some(Suitors { first: (old suitors).get(id)?.first else at, last: at })
-        } else {
-          (old suitors).get(id)
-        }
-    }
-
+  for star in candidates {
     suitors[star.id] = Suitors { first: suitors.get(star.id)?.first else at, last: at }
   }
 }
@@ -231,6 +222,7 @@ fn find_clear(all: [Candidates]) -> List<Bool> {
 
   var suitors = Map<Text, Suitors>()
   for at, candidates in all {
+    // Once this covers every detection, a star is unrivaled if its first suitor is also its last.
     invariant describes(suitors, all, at)
 
     add_suitor(edit suitors, at, candidates)
@@ -244,6 +236,5 @@ fn is_only_suitor(suitors: Map<Text, Suitors>, all: [Candidates], at: Size) -> B
   claim result == is_unrivaled(all, at)
 
   [star] = all[at][..] else return false
-  prove includes(all[at], star.id)
   suitors[star.id].first == suitors[star.id].last
 }

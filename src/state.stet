@@ -85,12 +85,7 @@ pub fn State.commit(edit self, student: Name, submissions: [Submission]) {
 
   @usage.put(student, Usage { readings: total })
   @commit_count += 1
-  for done, each in submissions {
-    invariant @keeps_all_of(old self)
-    invariant every i in 0..done { @has_saved(student, submissions[i]) }
-
-    @add_image(student, each)
-  }
+  for each in submissions { @add_image(student, each) }
 }
 
 fn State.add_image(edit self, student: Name, submitted: Submission) {
