@@ -14,3 +14,18 @@
 4. Only clear matches to steady stars set my image's brightness offset, and a minority of bad ones can't drag it away from the rest.
 5. Nobody else sees my detections until I commit them.
 6. A commit adds all of my accepted readings or none, and never adds an image twice. Once it's confirmed, they're never lost or changed.
+
+## Other rules
+- An image is known by its student, its time and its name together. So a name can be used again on another night, and the same exposure under a new name counts as a new image.
+- The name of a star, an image or a student is 1 to 64 visible ASCII characters, and its case matters. A command's case doesn't, and blank lines are ignored.
+- Right ascension is from 0 to 360, and a magnitude is from -50 to 50. Input is rounded to 9 places for degrees and 3 for arcseconds and magnitudes. Times are RFC 3339, and are cut to milliseconds.
+- A cone includes its edge, with about a microarcsecond to spare. That grows to about an arcsecond as the radius nears 180 degrees. Stars at the same distance are listed by id.
+- With an even number of references, the offset is halfway between the middle two, rounded down.
+- Rejecting a detection doesn't make its rival's match clear. The rival still has to be chosen.
+- One bad line refuses a whole upload. One bad row or repeated id in the catalog stops the server from starting, with exit code 2.
+- A cursor gives the rows that there were when it was opened.
+- A star keeps its history if a later catalog leaves it out.
+- A refused request changes nothing. A failed login or a line of over 1,024 bytes also closes the connection.
+- A connection is closed after a minute of silence before its login, or an hour after. A request has five minutes to arrive.
+- A session holds 1,000 images, 100,000 detections and 500,000 candidates. A connection has 8 cursors, and a page has up to 10,000 rows. A student has 8 connections, and can commit 2,000,000 readings in all.
+- If memory runs short while a request is being worked out, it gets `ERR down` and the session is kept. If it runs out while one is being read or sent, the connection may be closed.

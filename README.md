@@ -1,3 +1,76 @@
 # starmatch
 
-A sky catalog server for an astronomy class, with a line-based protocol over TCP.
+A sky catalog server for an astronomy class, with a line-based protocol over TCP. It answers cone searches, and matches a student's private detections to catalog stars. Steady stars calibrate each image's brightness, and a commit adds the accepted readings to the class's shared histories.
+
+## Running it
+In bash, this starts a server on the sample catalog, and sends it one student's night:
+
+    stet build
+    token=$(od -An -N16 -tx1 /dev/urandom | tr -d ' ')
+    TOKENS=ann:$token tmp/main --listen 127.0.0.1:7070 --catalog sample/catalog.csv --data data &
+    sleep 1
+    exec 3<> /dev/tcp/127.0.0.1/7070
+    (echo "LOGIN $token"; cat sample/night.txt) >&3
+    cat <&3
+    kill $!
+
+The replies are:
+
+    OK ann
+    OK image=m1 taken=2027-01-06T22:15:00.000Z detections=6 matched=4 chosen=0 ambiguous=1 unmatched=1 rejected=0 references=3 offset=2.000 scatter=0.010
+    OK cursor=1 total=1
+    OK rows=1 left=0
+    5 0.03 10.0302 12.200 twin-a 11.500 0.720 twin-b 12.200 1.080
+    OK
+    OK cursor=2 total=1
+    OK rows=1 left=0
+    4 359.9999 10 11.500 mira 13.000 0.355
+    OK images=1 readings=5 undecided=0
+    OK cursor=3 total=1
+    OK rows=1 left=0
+    2027-01-06T22:15:00.000Z 11.500 ann m1 matched
+    BYE
+
+- `TOKENS` has a `name:token` pair for each student, separated by commas. The connection isn't encrypted, so use a trusted network or a tunnel.
+- The catalog is a CSV file with the columns `id`, `ra`, `dec`, `mag` and `steady` (yes or no). A million stars load in about a second, and take 300 MB.
+- `--data` is the folder for the histories, which are also held in memory.
+
+## The protocol
+A request is a line of words. The reply is `OK …` or `ERR code explanation`, and src/rejection.stet lists the codes. Positions are in degrees, and radii and separations are in arcseconds.
+
+| Request | What it does |
+|-|-|
+| `LOGIN token` | Begins a session. It has to come first. |
+| `STAR id` | Replies with `id ra dec magnitude steady` (or `other`). |
+| `CONE ra dec radius` | Opens a cursor of stars, nearest first, each followed by its separation. |
+| `UPLOAD image time [radius]` | Takes a line of `ra dec magnitude` for each detection, and then `END`. It matches them within the radius (2 by default), and replies with a summary. Detections are numbered from 1. |
+| `IMAGES` | Opens a cursor of the session's summaries. |
+| `MATCHES image` | Opens a cursor of the detections that a commit would add. |
+| `AMBIGUOUS image` | The same, for those that need a choice. |
+| `UNMATCHED image`, `REJECTED image` | The same, for those with no star nearby, and those that were rejected. |
+| `CHANGED image [threshold]` | The same, for matches that differ from the catalog by at least that many magnitudes (0.2 by default). |
+| `CHOOSE image detection star` | Gives a detection one of its candidates, unless another detection has it. |
+| `REJECT image detection` | Leaves a detection out of the calibration and the commit. `CHOOSE` brings it back. |
+| `DISCARD image` | Removes an image from the session. |
+| `COMMIT` | Adds the accepted readings of all the session's images to the histories, and empties the session. Undecided detections are left out for good. |
+| `HISTORY star` | Opens a cursor of `time magnitude student image matched` (or `chosen`), oldest first. |
+| `FETCH cursor [rows]` | Replies with `OK rows=N left=M`, and then N rows (up to 100 by default). The cursor closes when none are left. |
+| `CLOSE cursor` | Closes a cursor early. |
+| `QUIT` | Closes the connection. **What isn't committed is lost whenever a connection ends.** |
+
+A detection's row is `number ra dec calibrated-magnitude`, and then `id catalog-magnitude separation` for its star, or for each candidate if it has no star.
+
+A match is *clear* if the detection has just one star within the radius, and no other detection in the image has that star within it. Any other detection with a star nearby is *ambiguous*. The *references* are the clear matches to steady stars, and the image's *offset* is the median of what has to be added to their readings to get the catalog's magnitudes. *Scatter* is their median distance from that. An image with fewer than three references shows `-` for its magnitudes, and has to be discarded before a commit.
+
+If a `COMMIT` gets `ERR unsure` or no reply, it's safe to send it again, or to upload again. An image that was saved gets `ERR committed`.
+
+## What's proved
+- The band index finds exactly the stars that a full scan finds, for every catalog and cone. Both use the same test of distance, on integer coordinates. That those agree with angles on the sky is only tested, against the haversine formula, including at the poles and the wrap.
+- Within one image, no star receives two detections, whatever is chosen or rejected.
+- A match is marked clear exactly when it is. Any other detection is submitted for a commit only if a star was chosen for it, and only to that star. A choice changes no other detection.
+- Only clear matches to steady stars are references. The offset is a median of theirs, so if most of them agree to within a range, it's in that range.
+- A submitted reading is the measured magnitude plus the offset. A commit that succeeds adds every submitted reading to the stored tables, and no change alters or removes an earlier one.
+
+That readings are only ever added along with a new image is checked on every change.
+
+The rest is only tested. That includes parsing, that each command calls the right function, the rows in replies, cursors, which stars are listed as changed, logins, the privacy of sessions, quotas, and that a commit survives a crash or a power loss whole or not at all. test/full_size.py runs the built server on a million stars and the largest sessions.
