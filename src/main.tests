@@ -68,6 +68,14 @@ test "a connection lasts until QUIT, or an hour of silence" {
   })
 }
 
+test "a blank line doesn't start the time limit for a request" {
+  with_server(() => {
+    expect write_bytes("ann", "\n", 1s).bytes().is_empty()
+    wait(30m, jumps: 2)
+    expect send("ann", "STAR mira") == "OK mira 0 10 13.000 other"
+  })
+}
+
 test "a star is looked up by its id" {
   with_server(() => {
     expect send("ann", "STAR ref-1") == "OK ref-1 359.99 10 10.000 steady"
@@ -178,7 +186,7 @@ test "an upload can set the match radius" {
 
 test "a bad upload gets one reply and leaves nothing, and its lines aren't run as commands" {
   with_server(() => {
-    expect upload("ann", "m1", lines: "0 10 9\n0 91 9\nQUIT")
+    expect upload("ann", "m1", lines: "0 10 9\n\n0 91 9\nQUIT")
       == "ERR bad detection 2: RA is 0 to 360 degrees, and DEC is -90 to 90"
     expect upload("ann", "m1", lines: "0 10 99") == "ERR bad detection 1: a magnitude is -50 to 50"
     expect upload("ann", "m1", taken: "tonight") == "ERR bad a time looks like 2027-01-06T22:15:00Z"

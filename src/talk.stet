@@ -48,8 +48,7 @@ fn serve_student(edit connection: listener.Connection, student: Name, catalog: C
   connection.send("OK {student}\n")
   var client = Client(student)
   loop {
-    connection.mark_idle()  // A shutdown doesn't wait for a connection that is between requests.
-    line = read_line(edit connection)
+    line = wait_for_request(edit connection)
     if protocol.is_only(line, "QUIT") { return connection.send("BYE\n") }
     reply = client.run(read_request(edit connection, line), catalog) catch Rejection(rejection) {
       refusal(rejection)
@@ -61,8 +60,7 @@ fn serve_student(edit connection: listener.Connection, student: Name, catalog: C
 
 // Returns the student's name.
 fn log_in(edit connection: listener.Connection, tokens: config.Tokens) -> Name {
-  connection.mark_idle()
-  token = protocol.parse_login(read_line(edit connection))
+  token = protocol.parse_login(wait_for_request(edit connection))
   match auth_throttle.verify_token_text(connection.socket, token, tokens) {
     :valid(name) => Name.of(name) else panic("main checked the students' names")
     :invalid => fail Rejection(:denied, "that token isn't known")
@@ -80,6 +78,7 @@ fn read_detections(edit connection: listener.Connection) -> List<Detection> {
   var detections = List<Detection>()
   loop {
     line = read_line(edit connection)
+    if line.is_blank() { continue }
     if protocol.is_only(line, "END") { return detections }
     add_detection(edit detections, line) catch rejection {
       while not protocol.is_only(read_line(edit connection), "END") {}
@@ -93,12 +92,18 @@ fn add_detection(edit detections: List<Detection>, line: Str) {
   detections.push(protocol.parse_detection(line, detections.size + 1))
 }
 
-// Skips blank lines.
-fn read_line(edit connection: listener.Connection) -> Text {
+// Returns a request's first line. The connection is idle until then, even if blank lines come, so
+// it has the longer timeout and a shutdown doesn't wait for it.
+fn wait_for_request(edit connection: listener.Connection) -> Text {
   loop {
-    line = connection.read_line(max_line_size).utf8_lossy()
+    connection.mark_idle()
+    line = read_line(edit connection)
     if not line.is_blank() { return line }
   }
+}
+
+fn read_line(edit connection: listener.Connection) -> Text {
+  connection.read_line(max_line_size).utf8_lossy()
 }
 
 fn refusal(rejection: Rejection) -> Text { "ERR {rejection.code.name} {rejection.explanation}" }
