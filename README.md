@@ -67,7 +67,7 @@ If a `COMMIT` gets `ERR unsure` or no reply, it's safe to send it again, or to u
 ## What's proved
 - The band index finds exactly the stars that a full scan finds, for every catalog and cone. Both use the same test of distance, on integer coordinates. That those agree with angles on the sky is only tested, against the haversine formula, including at the poles and the wrap.
 - Within one image, no star receives two detections, whatever is chosen or rejected.
-- A match is marked clear exactly when it is. Any other detection is submitted for a commit only if a star was chosen for it, and only to that star. A choice changes no other detection.
+- A match is marked clear exactly when it is. Any other detection is submitted for a commit only if a star was chosen for it, and only to that star. A choice changes no other detection's match.
 - Only clear matches to steady stars are references. The offset is a median of theirs, so if most of them agree to within a range, it's in that range.
 - A submitted reading is the measured magnitude plus the offset. A commit that succeeds adds every submitted reading to the stored tables, and no change alters or removes an earlier one.
 

@@ -13,11 +13,14 @@ pub data Calibration { offset: Offset, scatter: Magnitude }
 
 pub fn Calibration.apply(self, measured: Measured) -> Calibrated { measured + @offset }
 
+// No choice makes a match clear.
+spec fn is_reference(each: Match) -> Bool {
+  each.is_clear and each.candidates[0].is_steady and each.decision is not :rejected
+}
+
 // The offset that this match asks for, if it's a reference.
 fn vote(each: Match) -> Offset? {
-  // **References.** Only a clear match to a steady star has a say. No choice makes a match clear.
-  claim (result is not none)
-    == (each.is_clear and each.candidates[0].is_steady and each.decision is not :rejected)
+  claim (result is not none) == is_reference(each)
   claim if result is some(offset) {
     each.detection.magnitude + offset == each.candidates[0].magnitude
   }
@@ -27,7 +30,18 @@ fn vote(each: Match) -> Offset? {
 }
 
 // Has one vote for each reference, in thousandths of a magnitude.
-pub fn votes(matches: Matches) -> List<Int> { matches.all.filter_map(each => vote(each)?.units) }
+pub fn votes(matches: Matches) -> List<Int> {
+  // **References.** Only a clear match to a steady star has a say.
+  claim result.size == matches.all.count(each => is_reference(each))
+  claim every units in result {
+    any each in matches.all {
+      is_reference(each)
+        and each.detection.magnitude.units + units == each.candidates[0].magnitude.units
+    }
+  }
+
+  matches.all.filter_map(each => vote(each)?.units)
+}
 
 // Returns none if the image has too few references.
 pub fn calibrate(matches: Matches) -> Calibration? {
