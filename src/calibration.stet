@@ -18,6 +18,14 @@ spec fn is_reference(each: Match) -> Bool {
   each.is_clear and each.candidates[0].is_steady and each.decision is not :rejected
 }
 
+spec fn references(matches: Matches) -> [Match] { matches.all.filter(each => is_reference(each)) }
+
+// What has to be added to a reading to get its nearest star's magnitude, in thousandths.
+spec fn shortfall(each: Match) -> Int {
+  star = each.candidates.first() else return 0
+  star.magnitude.units - each.detection.magnitude.units
+}
+
 // The offset that this match asks for, if it's a reference.
 fn vote(each: Match) -> Offset? {
   claim (result is not none) == is_reference(each)
@@ -39,6 +47,9 @@ pub fn votes(matches: Matches) -> List<Int> {
         and each.detection.magnitude.units + units == each.candidates[0].magnitude.units
     }
   }
+
+  // Each has just one say, so an offset gets as many votes as there are references that ask for it.
+  claim result == references(matches).map(each => shortfall(each))
 
   matches.all.filter_map(each => vote(each)?.units)
 }

@@ -31,3 +31,25 @@ test "ambiguous, unmatched and unsteady detections have no say, even as a majori
   expect votes(matches) == [1_000, 1_000, 1_000]
   expect calibrate(matches) == Calibration { offset: 1, scatter: 0 }
 }
+
+test "each reference has its own vote, which no choice adds and a rejection takes away" {
+  var matches = match_nearby(
+    [star_at(0, "a"), star_at(10, "b"), star_at(20, "c"), star_at(30, "d")],
+    [
+      detection_at(0, 9),
+      detection_at(10, 8),
+      detection_at(20, 7),
+      detection_at(30),
+      detection_at(31),
+    ],
+  )
+  expect votes(matches) == [1_000, 2_000, 3_000]
+
+  // Even with its rival gone, a detection that was ambiguous stays out.
+  matches.reject(4)
+  matches.choose(3, "d")
+  expect votes(matches) == [1_000, 2_000, 3_000]
+
+  matches.reject(1)
+  expect votes(matches) == [1_000, 3_000]
+}
