@@ -54,10 +54,32 @@ pub fn State.check_not_committed(self, student: Name, taken: Moment, image: Name
 }
 
 spec fn State.has_saved(self, student: Name, submitted: Submission) -> Bool {
-  every reading in submitted.readings {
-    @readings.row((reading.star, submitted.taken, student, submitted.image)) is some(saved)
-      and saved.magnitude == reading.magnitude
+  @images.row((student, submitted.taken, submitted.image)) == submitted.calibration
+    and every reading in submitted.readings {
+      @readings.row((reading.star, submitted.taken, student, submitted.image)) is some(saved)
+        and saved.magnitude == reading.magnitude
+        and saved.was_chosen == reading.was_chosen
+        and saved.commit_number == @commit_count
+    }
+}
+
+spec fn is_submitted(key: ReadingKey, student: Name, submitted: Submission) -> Bool {
+  any reading in submitted.readings {
+    key == (reading.star, submitted.taken, student, submitted.image)
   }
+}
+
+// Whether none of the images has been committed before, or is submitted twice.
+spec fn State.are_new(self, student: Name, submissions: [Submission]) -> Bool {
+  every i, each in submissions {
+    @images.row((student, each.taken, each.image)) is none and every j in 0..i {
+      (submissions[j].taken, submissions[j].image) != (each.taken, each.image)
+    }
+  }
+}
+
+spec fn State.usage_after(self, student: Name, submissions: [Submission]) -> Int {
+  (@usage.row(student)?.readings else 0) + submissions.sum(each => each.readings.size)
 }
 
 spec fn State.keeps_all_of(self, earlier: State) -> Bool {
@@ -78,6 +100,21 @@ pub fn State.commit(edit self, student: Name, submissions: [Submission]) {
 
   claim @keeps_all_of(old self)
 
+  // No other reading is added.
+  claim every key: ReadingKey {
+    @readings.row(key) == (old @readings).row(key)
+      or any each in submissions { is_submitted(key, student, each) }
+  }
+
+  // It's refused only for an image that would be added twice, or for the student's quota.
+  claim succeeds
+    == ((old self).are_new(student, submissions)
+      and (old self).usage_after(student, submissions) <= max_readings_per_student)
+  claim if succeeds {
+    @usage.row(student)?.readings == (old self).usage_after(student, submissions)
+      and @commit_count == old @commit_count + 1
+  }
+
   total = (@usage.get(student)?.readings else 0) + submissions.sum(each => each.readings.size)
   if total > max_readings_per_student {
     fail Rejection(:limit, "a student can commit {max_readings_per_student} readings in all")
@@ -94,11 +131,10 @@ fn State.add_image(edit self, student: Name, submitted: Submission) {
   claim if succeeds { @has_saved(student, submitted) }
   claim @keeps_all_of(old self)
 
-  // No other reading is added.
+  // Nothing else is added.
+  claim @images.differs_only_at(old @images, (student, submitted.taken, submitted.image))
   claim every key: ReadingKey {
-    @readings.row(key) == (old @readings).row(key) or any reading in submitted.readings {
-      key == (reading.star, submitted.taken, student, submitted.image)
-    }
+    @readings.row(key) == (old @readings).row(key) or is_submitted(key, student, submitted)
   }
 
   @check_not_committed(student, submitted.taken, submitted.image)

@@ -18,6 +18,15 @@ test "an image's name can be used again on another night, or by another student"
   expect state.commit("ann", [one_reading("m1")]) fails Rejection { code: :committed, .. }
 }
 
+test "one commit can't add the same image twice" {
+  var state = State {}
+  expect state.commit("ann", [
+    one_reading("m1"),
+    one_reading("m2"),
+    one_reading("m1"),
+  ]) fails Rejection { code: :committed, .. }
+}
+
 test "the quota on readings is exact, and each student has their own" {
   var state = State {}
   state.usage.put("ann", Usage { readings: max_readings_per_student - 1 })

@@ -17,6 +17,7 @@ pub data Submission {
 // Fails if the image isn't calibrated.
 pub fn submit(image: Image) -> Submission {
   claim succeeds == (calibration.calibrate(image.matches) is not none)
+  claim if succeeds { result.image == image.name and result.taken == image.taken }
   claim if succeeds {
     calibration.calibrate(image.matches) == result.calibration
       and result.readings == image.matches.all.filter_map(each => accept(each, result.calibration))
@@ -49,6 +50,7 @@ fn accept(each: Match, calibrated: Calibration) -> Accepted? {
     == (each.decision is :rejected or (each.decision is :undecided and not each.is_clear))
   claim if result is some(reading) {
     reading.magnitude == each.detection.magnitude + calibrated.offset
+      and reading.was_chosen == not each.is_clear
   }
 
   star = try each.accepted_star()
