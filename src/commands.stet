@@ -4,6 +4,7 @@ import error
 import tasks
 import server/listener
 import server/rules
+import server/saved_state { Database }
 import ./catalog { Catalog }
 import ./cursors { Cursors, Source }
 import ./history { History }
@@ -13,7 +14,7 @@ import ./rejection { Rejection }
 import ./rows
 import ./session { Session }
 import ./stars { Name }
-import ./state { database }
+import ./state { State, database }
 import ./submission { Submission }
 
 // All that a connection remembers. No other connection can reach it.
@@ -23,6 +24,10 @@ pub fn Client.new(student: Name) -> Client { Client { student } }
 
 // Returns the reply.
 pub fn Client.run(edit self, request: Request, catalog: Catalog) -> Text {
+  claim @student == old @student
+  claim before State.commit(_, student, _) { request is :commit and student == old @student }
+  claim if succeeds and request is :commit { Client.commit returned _ }
+
   match request {
     :star(id) => {
       star = catalog.star(id) else fail no_such_star(id)
@@ -90,7 +95,16 @@ fn no_such_star(id: Name) -> Rejection { Rejection(:missing, "the catalog has no
 
 // The session is emptied only once its readings are on disk.
 fn Client.commit(edit self) -> Text {
-  claim if succeeds { save returned _ }
+  // **Saving.** What's saved is this session's images, all of them, under this student's name.
+  claim before save(student, submissions) {
+    images = (old @session).images
+    student == old @student and submissions.size == images.size and every i, image in images {
+      submission.submit(image) returns submitted and submitted == submissions[i]
+    }
+  }
+
+  claim succeeds == (save returned _)
+  claim if succeeds { @session.images.is_empty() }
 
   if @session.images.is_empty() { fail Rejection(:missing, "this session has no images") }
   submissions = compute(() => @session.images.map(image => submission.submit(image)))
@@ -103,6 +117,13 @@ fn Client.commit(edit self) -> Text {
 }
 
 fn save(student: Name, submissions: [Submission]) {
+  claim before State.commit(_, name, saved) { name == student and saved == submissions }
+
+  // It's all one change, which the store saves whole or not at all.
+  claim Database.change.calls.size == 1
+  claim succeeds == (Database.change returned _)
+  claim if succeeds { State.commit returned _ }
+
   database.change(
     rules.no_caller(),
     (state, _) => state.commit(student, submissions),

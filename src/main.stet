@@ -10,9 +10,14 @@ import server/config
 import server/listener
 import server/saved_state
 import ./catalog { Catalog }
+import ./commands
 import ./stars { Name }
 import ./state { database }
 import ./talk
+
+// There's just one way to write to the histories, so the claims along it cover all that's saved.
+claim never uses saved_state.Database.change except [commands.save]
+claim never uses commands.save except [commands.Client.commit]
 
 data Options is cli.Cli {
   listen: net.Address,  // where students connect

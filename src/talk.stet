@@ -11,6 +11,7 @@ import ./protocol { Request }
 import ./rejection { Rejection }
 import ./session
 import ./stars { Name }
+import ./state { State }
 
 const max_line_size = 1_024
 const idle_timeout_after_login = 1h
@@ -31,6 +32,11 @@ pub fn handle_connection(
   tokens: config.Tokens,
   catalog: Catalog,
 ) {
+  // **Names.** Readings are saved only under the name whose token this connection gave.
+  claim before State.commit(_, student, _) {
+    any auth_throttle.verify_token_text(_, _, _) returned :valid(name) { name == student }
+  }
+
   // A stranger may be speaking another protocol, so nothing after a failed login is read.
   student = log_in(edit connection, tokens) catch Rejection(rejection) {
     return connection.send("{refusal(rejection)}\n")
