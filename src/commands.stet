@@ -28,6 +28,13 @@ pub fn Client.run(edit self, request: Request, catalog: Catalog) -> Text {
   claim before State.commit(_, student, _) { request is :commit and student == old @student }
   claim if succeeds and request is :commit { Client.commit returned _ }
 
+  // **Uploads.** An upload adds one image, matched from its own detections at its own radius.
+  claim if succeeds and request is :upload(upload) {
+    @session.images.last() is some(image)
+      and image.is_fresh_from(upload, catalog)
+      and @session.images == (old @session).images + [image]
+  }
+
   match request {
     :star(id) => {
       star = catalog.star(id) else fail no_such_star(id)

@@ -68,6 +68,24 @@ pub type Matches { pub readonly all: List<Match>, pub readonly candidate_count: 
       }
     }
   }
+  // **Ambiguity.** A match is clear exactly when it has no rival, among stars or detections.
+  claim every i, each in @all {
+    each.is_clear == is_unrivaled(@all.map(one => one.candidates), i)
+  }
+
+// Whether these are the matches of just those detections, in order, with nothing decided yet.
+pub spec fn Matches.are_fresh_from(
+  self,
+  detections: [Detection],
+  radius: Radius,
+  catalog: Catalog,
+) -> Bool {
+  @all.size == detections.size and every i, each in @all {
+    each.detection == detections[i]
+      and each.decision is :undecided
+      and each.candidates == catalog.search(Cone(detections[i].position, radius))
+  }
+}
 
 pub fn Matches.count(self, status: Status) -> Size { @all.count(each => each.status() == status) }
 
@@ -128,20 +146,7 @@ pub fn match_detections(
   catalog: Catalog,
   max_candidates: Int,
 ) -> Matches {
-  claim if succeeds {
-    result.all.size == detections.size and every i, each in result.all {
-      each.detection == detections[i]
-        and each.decision is :undecided
-        and each.candidates == catalog.search(Cone(detections[i].position, radius))
-    }
-  }
-
-  // **Ambiguity.** A match is clear exactly when it has no rival, among stars or detections.
-  claim if succeeds {
-    every i, each in result.all {
-      each.is_clear == is_unrivaled(result.all.map(one => one.candidates), i)
-    }
-  }
+  claim if succeeds { result.are_fresh_from(detections, radius, catalog) }
 
   candidates = find_candidates(detections, radius, catalog, max_candidates)
   is_clear = find_clear(candidates)

@@ -15,6 +15,12 @@ pub data Upload { name: Name, taken: Moment, radius: Radius, detections: List<De
 
 pub data Image { name: Name, taken: Moment, matches: Matches }
 
+pub spec fn Image.is_fresh_from(self, upload: Upload, catalog: Catalog) -> Bool {
+  @name == upload.name
+    and @taken == upload.taken
+    and @matches.are_fresh_from(upload.detections, upload.radius, catalog)
+}
+
 pub fn Image.calibration(self) -> Calibration {
   calibration.calibrate(@matches)
     else fail Rejection(:uncalibrated, "{@name} has fewer than {min_references} reference stars")
@@ -38,6 +44,8 @@ fn Session.index_of(self, name: Name) -> Size {
 
 // Matches an upload, and returns the image to `add`. This is the slow part, so it changes nothing.
 pub fn Session.prepare(self, upload: Upload, catalog: Catalog) -> Image {
+  claim if succeeds { result.is_fresh_from(upload, catalog) }
+
   if @images.any(image => image.name == upload.name) {
     fail Rejection(:exists, "this session already has an image {upload.name}")
   }
