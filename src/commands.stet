@@ -26,7 +26,9 @@ pub fn Client.new(student: Name) -> Client { Client { student } }
 pub fn Client.run(edit self, request: Request, catalog: Catalog) -> Text {
   claim @student == old @student
   claim before State.commit(_, student, _) { request is :commit and student == old @student }
-  claim if succeeds and request is :commit { Client.commit returned _ }
+  claim if succeeds and request is :commit {
+    Client.commit returned _ and @session.images.is_empty()
+  }
 
   // **Uploads.** An upload adds one image, matched from its own detections at its own radius.
   claim if succeeds and request is :upload(upload) {
@@ -34,6 +36,29 @@ pub fn Client.run(edit self, request: Request, catalog: Catalog) -> Text {
       and image.is_fresh_from(upload, catalog)
       and @session.images == (old @session).images + [image]
   }
+
+  // **Decisions.** A detection is decided only by a request that names it, and as that one says.
+  claim if succeeds and request is :choose(name, number, id) {
+    @session.decision(name, number - 1) is some(:chosen(star))
+      and star.id == id
+      and @session.differs_only_in_decision(old @session, name, number - 1)
+  }
+
+  claim if succeeds and request is :reject(name, number) {
+    @session.decision(name, number - 1) is some(:rejected)
+      and @session.differs_only_in_decision(old @session, name, number - 1)
+  }
+
+  claim if succeeds and request is :discard(name) {
+    @session.images == (old @session).images.filter(image => image.name != name)
+  }
+
+  claim request is :upload(_) | :choose(_, _, _) | :reject(_, _) | :discard(_) | :commit
+    or identical(@session, old @session)
+
+  // **Refusals.** A refused request leaves the session and the cursors as they were.
+  claim if fails { identical(self, old self) }
+  claim if fails { Database.change never returned _ }
 
   match request {
     :star(id) => {
@@ -48,6 +73,7 @@ pub fn Client.run(edit self, request: Request, catalog: Catalog) -> Text {
       database.state().check_not_committed(@student, upload.taken, upload.name)
       image = compute(() => @session.prepare(upload, catalog)).into_owned()
       reply = "OK {rows.summary(image)}"
+      prove image.name == upload.name  // `prepare` found that this name is free.
       @session.add(image)
       reply
     }

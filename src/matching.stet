@@ -96,10 +96,12 @@ pub fn Matches.choose(edit self, index: Int, id: Str) {
       and includes((old @all)[index].candidates, id)
       and every i, other in old @all { i == index or not other.holds(id) })
   claim if succeeds {
-    @all[index].holds(id) and differ_only_in_decision(@all, old @all, index)
+    @all[index].decision is :chosen(star)
+      and star.id == id
+      and differ_only_in_decision(@all, old @all, index)
   }
 
-  claim if fails { @all == old @all }
+  claim if fails { identical(self, old self) }
 
   @check_exists(index)
   star = @all[index].candidates.first_where(candidate => candidate.id == id)
@@ -118,13 +120,13 @@ pub fn Matches.reject(edit self, index: Int) {
     @all[index].decision is :rejected and differ_only_in_decision(@all, old @all, index)
   }
 
-  claim if fails { @all == old @all }
+  claim if fails { identical(self, old self) }
 
   @check_exists(index)
   @all[index].decision = :rejected
 }
 
-spec fn differ_only_in_decision(after: [Match], before: [Match], index: Int) -> Bool {
+pub spec fn differ_only_in_decision(after: [Match], before: [Match], index: Int) -> Bool {
   after.size == before.size and every i, each in after {
     each.detection == before[i].detection
       and each.candidates == before[i].candidates

@@ -1,7 +1,7 @@
 // A student's uploaded images, which are private until they're committed.
 import ./calibration { Calibration, min_references }
 import ./catalog { Catalog }
-import ./matching { Detection, Matches }
+import ./matching { Decision, Detection, Matches }
 import ./rejection { Rejection }
 import ./sky { Radius }
 import ./stars { Name }
@@ -27,6 +27,38 @@ pub fn Image.calibration(self) -> Calibration {
 }
 
 pub type Session { pub readonly images: List<Image> = [] }
+  // A name picks out one image.
+  claim every i, image in @images {
+    every j in 0..i { @images[j].name != image.name }
+  }
+
+pub spec fn Session.has(self, name: Name) -> Bool {
+  any image in @images { image.name == name }
+}
+
+// What's been decided about one detection, or none if there's no such detection.
+pub spec fn Session.decision(self, name: Name, index: Int) -> Decision? {
+  image = try @images.first_where(each => each.name == name)
+  image.matches.all.get(index)?.decision
+}
+
+pub spec fn Session.differs_only_in_decision(
+  self,
+  before: Session,
+  name: Name,
+  index: Int,
+) -> Bool {
+  @images.size == before.images.size and every i, image in @images {
+    was = before.images[i]
+    if was.name == name {
+      image.name == was.name
+        and image.taken == was.taken
+        and matching.differ_only_in_decision(image.matches.all, was.matches.all, index)
+    } else {
+      image == was
+    }
+  }
+}
 
 pub fn Session.new() -> Session { Session {} }
 
@@ -44,7 +76,9 @@ fn Session.index_of(self, name: Name) -> Size {
 
 // Matches an upload, and returns the image to `add`. This is the slow part, so it changes nothing.
 pub fn Session.prepare(self, upload: Upload, catalog: Catalog) -> Image {
-  claim if succeeds { result.is_fresh_from(upload, catalog) }
+  claim if succeeds {
+    result.is_fresh_from(upload, catalog) and not @has(upload.name)
+  }
 
   if @images.any(image => image.name == upload.name) {
     fail Rejection(:exists, "this session already has an image {upload.name}")
@@ -70,6 +104,10 @@ pub fn too_many_detections() -> Rejection {
   Rejection(:limit, "a session holds {max_detections} detections")
 }
 
-pub fn Session.add(edit self, take image: Image) { @images.push(image) }
+pub fn Session.add(edit self, take image: Image) {
+  proved require not @has(image.name)
+
+  @images.push(image)
+}
 
 pub fn Session.discard(edit self, name: Name) { _ = @images.remove(@index_of(name)) }
