@@ -15,7 +15,7 @@ spec fn includes(candidates: [Frozen<Star>], id: Str) -> Bool {
 }
 
 // Whether a detection has just one candidate, which no other detection has.
-spec fn is_unrivaled(all: [Candidates], at: Int) -> Bool {
+pub spec fn is_unrivaled(all: [Candidates], at: Int) -> Bool {
   0 <= at < all.size
     and all[at].size == 1
     and every other in 0..all.size { other == at or not includes(all[other], all[at][0].id) }
