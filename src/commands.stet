@@ -22,10 +22,17 @@ pub type Client { student: Name, session: Session = Session(), cursors: Cursors 
 
 pub fn Client.new(student: Name) -> Client { Client { student } }
 
-// Returns the reply.
-pub fn Client.run(edit self, request: Request, catalog: Catalog) -> Text {
+// Returns the reply. Keep the list of ports short, since any other could carry one client's
+// detections to the next.
+pub fn Client.run(edit self, request: Request, catalog: Catalog) -> Text
+    uses tasks, Log, Random, saved_state.Store {
+  // **Privacy.** Clients share only the store, which nothing but a COMMIT writes to.
+  claim never uses saved_state.Store except [Database.state, save]
+  claim never uses Log except [save]
+  claim before save(_, _) { request is :commit }
+
   claim @student == old @student
-  claim before State.commit(_, student, _) { request is :commit and student == old @student }
+  claim before State.commit(_, student, _) { student == old @student }
   claim if succeeds and request is :commit {
     Client.commit returned _ and @session.images.is_empty()
   }

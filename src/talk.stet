@@ -3,6 +3,7 @@ import net
 import server/auth_throttle
 import server/config
 import server/listener
+import server/saved_state
 import server/slots
 import ./catalog { Catalog }
 import ./commands { Client }
@@ -49,7 +50,12 @@ pub fn handle_connection(
   ) else connection.send("{refusal(Rejection(:limit, "you have too many connections open"))}\n")
 }
 
-fn serve_student(edit connection: listener.Connection, student: Name, catalog: Catalog) {
+fn serve_student(edit connection: listener.Connection, student: Name, catalog: Catalog)
+    uses network.io, tasks, Clock, Log, Random, saved_state.Store {
+  // Replies go only to this connection, and only requests reach the store.
+  claim never uses network.io except [listener.Connection.send, listener.Connection.read_line]
+  claim never uses saved_state.Store except [Client.run]
+
   connection.idle_timeout = idle_timeout_after_login
   connection.send("OK {student}\n")
   var client = Client(student)
