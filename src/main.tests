@@ -3,41 +3,9 @@ import tasks
 import server/scenarios {
   checkpoint, power_loss, send_sigterm, set_disk_fault, start, wait, write_bytes,
 }
+import ./scenes { detections, dusk, log_in, rows_of, send, token, upload, with_server }
 
 with scenarios
-
-const sample_catalog: [u8] = embed "../sample/catalog.csv"
-
-// Starts the server, with Ann and Bo each logged in on a connection that has their name.
-fn with_server(scenario: fn()) {
-  scenarios.run(
-    main,
-    settings: [
-      "TOKENS=ann:{token("ann")},bo:{token("bo")}",
-      "--listen",
-      "127.0.0.1:8090",
-      "--catalog",
-      "catalog.csv",
-    ],
-    files: [("catalog.csv", sample_catalog)],
-    () => {
-      for student in ["ann", "bo"] { log_in(student, student) }
-      scenario()
-    },
-  )
-}
-
-fn token(student: Str) -> Text { "{student}-0123456789abcdef" }
-
-fn log_in(connection: Str, student: Str) {
-  expect send(connection, "LOGIN {token(student)}") == "OK {student}"
-}
-
-// Sends a request on the named connection, which stays open. Returns the reply, which is empty if
-// there wasn't one.
-fn send(connection: Str, request: Str) -> Text {
-  write_bytes(connection, "{request}\n", 10s).bytes().utf8_lossy().trim_end()
-}
 
 test "nothing is served without a valid token" {
   (line, explanation) =
@@ -140,32 +108,6 @@ test "a shutdown doesn't wait for an idle client" {
 }
 
 // ## Sessions
-
-// The instrument reads 2 magnitudes too bright. These are three references, mira in outburst, one
-// that's between the twins, and one that isn't in the catalog.
-const detections = """
-  359.9901 10 8.01
-  0.01 10.0001 9
-  0 10.02 9.98
-  359.9999 10 9.5
-  0.03 10.0302 10.2
-  0.05 10.05 13
-  """
-
-const dusk = "2027-01-06T22:15:00.000Z"
-
-fn upload(connection: Str, image: Str, taken: Str = dusk, lines: Str = detections) -> Text {
-  send(connection, "UPLOAD {image} {taken}\n{lines}\nEND")
-}
-
-// Opens a cursor, and returns all of its rows.
-fn rows_of(connection: Str, request: Str) -> List<Text> {
-  reply = send(connection, request)
-  ["OK", cursor, total] = reply.words().list() else panic("{request} gave {reply}")
-  page = send(connection, "FETCH {cursor.trim_prefix("cursor=")}")
-  expect page.lines()[0] == "OK rows={total.trim_prefix("total=")} left=0"
-  page.lines()[1..].map(line => "{line}")
-}
 
 test "an upload is matched and calibrated" {
   with_server(() => {
