@@ -1,3 +1,6 @@
+// For the tests that have to try every command.
+pub fn command_names() -> List<Text> { Verb.all.map(verb => verb.name.upper_ascii()) }
+
 test "an argument that's malformed or out of range is refused" {
   line = each(
     "CONE 1 2",
