@@ -5,7 +5,7 @@ import ./main
 const sample_catalog: [u8] = embed "../sample/catalog.csv"
 
 // Starts the server, with Ann and Bo each logged in on a connection that has their name.
-pub fn with_server(scenario: fn()) {
+pub fn with_server(catalog: [u8] = sample_catalog, scenario: fn()) {
   scenarios.run(
     main.main,
     settings: [
@@ -15,7 +15,7 @@ pub fn with_server(scenario: fn()) {
       "--catalog",
       "catalog.csv",
     ],
-    files: [("catalog.csv", sample_catalog)],
+    files: [("catalog.csv", catalog)],
     () => {
       for student in ["ann", "bo"] { log_in(student, student) }
       scenario()

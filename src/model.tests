@@ -1,0 +1,297 @@
+// A plain model of the whole server, written from README.md and NOTES.md. It shares no code with
+// the real one, and gives the exact reply to each request.
+//
+// Its sky is along the equator. A place is in thousandths of a degree from where right ascension
+// wraps around, so one step is 3.6 arcseconds. Magnitudes are in thousandths too.
+
+pub data Star { id: Text, place: Int, magnitude: Int, is_steady: Bool = true }
+
+pub const sky: List<Star> = [
+  Star { id: "ref-1", place: -30, magnitude: 9_000 },
+  Star { id: "ref-2", place: -20, magnitude: 10_000 },
+  Star { id: "ref-3", place: 20, magnitude: 11_000 },
+  Star { id: "twin", place: 1, magnitude: 12_000 },
+  Star { id: "twin-b", place: -1, magnitude: 12_500 },
+  Star { id: "mira", place: 4, magnitude: 13_000, is_steady: false },
+]
+
+pub fn catalog_file() -> Text {
+  var file: Text = "id,ra,dec,mag,steady\n"
+  for star in sky {
+    steady = if star.is_steady { "yes" } else { "no" }
+    file.add("{star.id},{ra(star.place)},0,{thousandths(star.magnitude)},{steady}\n")
+  }
+
+  file
+}
+
+type Thousandths = Decimal(3)
+
+fn thousandths(count: Int) -> Text { Thousandths.units(count).text() }
+
+fn ra(place: Int) -> Text {
+  thousandths(place.floor_mod(360_000)).without_trailing_zeros()
+}
+
+// ## Requests
+
+pub data Detection { place: Int, magnitude: Int, choice: Star? = none, is_rejected: Bool = false }
+
+// `reach` is the match radius, in steps.
+pub data Image { name: Text, taken: Text, reach: Int, detections: List<Detection> }
+
+pub type Listing = matches | ambiguous | unmatched | rejected | changed
+
+pub type Request =
+  | upload(Image)
+  | images
+  | list(image: Text, listing: Listing)
+  | choose(image: Text, number: Int, star: Text)
+  | reject(image: Text, number: Int)
+  | discard(image: Text)
+  | commit
+  | history(star: Text)
+  | fetch(cursor: Int, size: Int)
+  | close(cursor: Int)
+
+pub fn Request.lines(self) -> Text {
+  match self {
+    :upload(image) => {
+      radius = if image.reach == 0 { "" } else { thousandths(3_600 * image.reach) }
+      lines = image.detections.map(each => "{ra(each.place)} 0 {thousandths(each.magnitude)}\n")
+      "UPLOAD {image.name} {image.taken} {radius}\n{lines.join("")}END"
+    }
+    :images => "IMAGES"
+    :list(image, listing) => "{listing.name} {image}"
+    :choose(image, number, star) => "CHOOSE {image} {number} {star}"
+    :reject(image, number) => "REJECT {image} {number}"
+    :discard(image) => "DISCARD {image}"
+    :commit => "COMMIT"
+    :history(star) => "HISTORY {star}"
+    :fetch(cursor, size) => "FETCH {cursor} {size}"
+    :close(cursor) => "CLOSE {cursor}"
+  }
+}
+
+data Refusal { text: Text }
+
+fn Refusal.new(text: Str) -> Refusal { Refusal { text } }
+
+// ## One image
+
+fn Image.candidates(self, each: Detection) -> List<Star> {
+  sky
+    .filter(star => (star.place - each.place).abs() <= @reach)
+    .sorted_by(star => ((star.place - each.place).abs(), star.id[..]))
+}
+
+fn Image.clear_match(self, each: Detection) -> Star? {
+  [star] = @candidates(each) else return none
+  suitors = @detections.count(other => @candidates(other).has(star))
+  if suitors == 1 and not each.is_rejected { star } else { none }
+}
+
+fn Image.star_of(self, each: Detection) -> Star? { each.choice else @clear_match(each) }
+
+fn Image.status(self, each: Detection) -> Text {
+  if each.is_rejected { return "rejected" }
+  if @clear_match(each) is not none { return "matched" }
+  if each.choice is not none { return "chosen" }
+  if @candidates(each).is_empty() { "unmatched" } else { "ambiguous" }
+}
+
+fn Image.count(self, status: Str) -> Int { @detections.count(each => @status(each) == status) }
+
+fn Image.votes(self) -> List<Int> {
+  @detections.filter_map(each => {
+    star = try @clear_match(each)
+    if star.is_steady { some(star.magnitude - each.magnitude) } else { none }
+  })
+}
+
+fn median(values: [Int]) -> Int {
+  var rest = values.sorted()
+  while rest.size > 2 { rest = copy rest[1..rest.size - 1] }
+  rest.sum().floor_div(rest.size)
+}
+
+pub fn Image.offset(self) -> Int? {
+  if @votes().size < 3 { none } else { median(@votes()) }
+}
+
+fn Image.required_offset(self) -> Int {
+  @offset() else fail Refusal("uncalibrated {@name} has fewer than 3 reference stars")
+}
+
+fn Image.summary(self) -> Text {
+  var line = "image={@name} taken={@taken} detections={@detections.size}"
+  for status in ["matched", "chosen", "ambiguous", "unmatched", "rejected"] {
+    line.add(" {status}={@count(status)}")
+  }
+
+  line.add(" references={@votes().size}")
+  offset = @offset() else return "{line} offset=- scatter=-"
+  scatter = median(@votes().map(vote => (vote - offset).abs()))
+  "{line} offset={thousandths(offset)} scatter={thousandths(scatter)}"
+}
+
+fn Image.list(self, listing: Listing) -> List<Text> {
+  if listing is :changed { _ = @required_offset() }
+  var rows = List<Text>()
+  for index, each in @detections {
+    is_listed = match listing {
+      :matches => @star_of(each) is not none
+      :ambiguous | :unmatched | :rejected => @status(each) == listing.name
+      :changed => @star_of(each) is some(star)
+        and (each.magnitude + @required_offset() - star.magnitude).abs() >= 200
+    }
+
+    if is_listed { rows.push("{index + 1} {@row(each)}") }
+  }
+
+  rows
+}
+
+fn Image.row(self, each: Detection) -> Text {
+  magnitude = @offset().map(offset => thousandths(each.magnitude + offset)) else "-"
+  var row = "{ra(each.place)} 0 {magnitude}"
+  for star in @candidates(each) {
+    if @star_of(each) is some(own) and own != star { continue }
+    separation = thousandths(3_600 * (star.place - each.place).abs())
+    row.add(" {star.id} {thousandths(star.magnitude)} {separation}")
+  }
+
+  row
+}
+
+// ## The histories
+
+pub data Committed { student: Text, image: Image }
+
+fn check_is_new(student: Str, image: Image, committed: [Committed]) {
+  for each in committed {
+    if each.student == student
+        and each.image.name == image.name
+        and each.image.taken == image.taken {
+      fail Refusal("committed you've already committed {image.name}, taken {image.taken}")
+    }
+  }
+}
+
+fn history(id: Str, committed: [Committed]) -> List<Text> {
+  var rows = List<Text>()
+  in_order = committed.sorted_by(it => (it.image.taken[..], it.student[..], it.image.name[..]))
+  for Committed { student, image } in in_order {
+    for each in image.detections {
+      if image.star_of(each) is some(star) and star.id == id {
+        magnitude = thousandths(each.magnitude + image.required_offset())
+        rows.push("{image.taken} {magnitude} {student} {image.name} {image.status(each)}")
+      }
+    }
+  }
+
+  rows
+}
+
+// ## One connection
+
+pub data Connection {
+  name: Text,
+  student: Text,
+  images: List<Image> = [],
+  cursors: Map<Int, List<Text>> = Map(),  // Each has the rows that are left.
+  last_cursor: Int = 0,
+}
+
+pub fn Connection.reply(edit self, request: Request, edit committed: List<Committed>) -> Text {
+  @run(request, edit committed) catch refusal { "ERR {refusal.text}" }
+}
+
+fn Connection.run(edit self, request: Request, edit committed: List<Committed>) -> Text {
+  match request {
+    :upload(image) => return @upload(image, committed)
+    :images => return @open(@images.map(image => image.summary()))
+    :list(name, listing) => return @open(@images[@find(name)].list(listing))
+    :choose(name, number, id) => @decide(name, number, id)
+    :reject(name, number) => @decide(name, number, none)
+    :discard(name) => _ = @images.remove(@find(name))
+    :commit => return @commit(edit committed)
+    :history(id) => return @open(history(id, committed))
+    :fetch(id, size) => return @fetch(id, size)
+    :close(id) => _ = @close(id)
+  }
+
+  "OK"
+}
+
+fn Connection.find(self, name: Str) -> Int {
+  @images.find_where(image => image.name == name)
+    else fail Refusal("missing this session has no image {name}")
+}
+
+fn Connection.upload(edit self, image: Image, committed: [Committed]) -> Text {
+  check_is_new(@student, image, committed)
+  if @images.any(other => other.name == image.name) {
+    fail Refusal("exists this session already has an image {image.name}")
+  }
+
+  @images.push(image)
+  "OK {image.summary()}"
+}
+
+// With no star, this rejects the detection.
+fn Connection.decide(edit self, name: Str, number: Int, star: Text?) {
+  edit image = @images[@find(name)]
+  each = copy image.detections.get(number - 1)
+    else fail Refusal("missing the image has no such detection")
+  var choice: Star? = none
+  if star is some(id) {
+    choice = image.candidates(each).first_where(candidate => candidate.id == id)
+    if choice is none {
+      fail Refusal("missing {id} isn't a candidate for that detection")
+    }
+
+    for index, other in image.detections {
+      if index + 1 != number and image.star_of(other) == choice {
+        fail Refusal("taken detection {index + 1} already has {id}")
+      }
+    }
+  }
+
+  image.detections[number - 1] = Detection { ..each, choice, is_rejected: star is none }
+}
+
+fn Connection.commit(edit self, edit committed: List<Committed>) -> Text {
+  if @images.is_empty() { fail Refusal("missing this session has no images") }
+  for image in @images { _ = image.required_offset() }
+  for image in @images { check_is_new(@student, image, committed) }
+
+  images = replace(edit @images, [])
+  for image in images { committed.push(Committed { student: @student, image }) }
+  readings = images.sum(image => image.count("matched") + image.count("chosen"))
+  undecided = images.sum(image => image.count("ambiguous"))
+  "OK images={images.size} readings={readings} undecided={undecided}"
+}
+
+fn Connection.open(edit self, take rows: List<Text>) -> Text {
+  if @cursors.size == 8 {
+    ids = @cursors.keys().sorted().map(id => "{id}").join(" ")
+    fail Refusal("limit too many cursors are open, so CLOSE one of {ids}")
+  }
+
+  @last_cursor += 1
+  @cursors[@last_cursor] = rows
+  "OK cursor={@last_cursor} total={rows.size}"
+}
+
+fn Connection.fetch(edit self, id: Int, size: Int) -> Text {
+  var rows = @close(id)
+  left = rows.split_off(min(size, rows.size))
+  if not left.is_empty() { @cursors[id] = left }
+  "OK rows={rows.size} left={left.size}" + rows.map(row => "\n{row}").join("")
+}
+
+// Returns the rows that were left.
+fn Connection.close(edit self, id: Int) -> List<Text> {
+  @cursors.swap_remove(id) else fail Refusal("missing cursor {id} isn't open")
+}

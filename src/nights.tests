@@ -1,0 +1,134 @@
+// Sends long runs of random requests to the real server and to the model, and compares the replies.
+import random { Rng }
+import server/scenarios { close, power_loss, start }
+import ./model { Committed, Connection, Detection, Image, Listing, Request, sky }
+import ./scenes { log_in, send, with_server }
+
+with scenarios
+
+fn pick<T: Copy>(edit rng: Rng, choices: [T]) -> T { choices[rng.below(choices.size)] }
+
+// There are few names and times, so that images often clash. Most have three references, and then
+// some detections among the stars that are close together.
+fn random_image(edit rng: Rng, minute: Int) -> Image {
+  offset = rng.below(4_001) - 2_000
+  var detections = List<Detection>()
+  for star in sky[..3] {
+    error = pick(edit rng, [0, 0, 1, -3, 199, -200, 5_000])
+    if rng.below(20) > 0 {
+      detections.push(Detection { place: star.place, magnitude: star.magnitude - offset + error })
+    }
+  }
+
+  for _ in 0..rng.below(5) {
+    detections.push(Detection { place: rng.below(7) - 2, magnitude: 10_000 + rng.below(4_000) })
+  }
+
+  rng.shuffle(edit detections)
+  Image {
+    name: "m{rng.below(6)}",
+    taken: "2027-01-06T22:{((minute + rng.below(3)) % 60).zero_pad(2)}:00.000Z",
+    reach: rng.below(3),
+    detections,
+  }
+}
+
+// This usually names an image or a cursor that the connection has.
+fn random_request(edit rng: Rng, connection: Connection, minute: Int) -> Request {
+  image = rng.choice(connection.images) else random_image(edit rng, minute)
+  number = rng.below(image.detections.size + 2)
+  place = image.detections.get(number - 1)?.place else 0
+  nearby = sky.filter(star => (star.place - place).abs() <= 2)
+  cursor = rng.choice(connection.cursors.keys() + [connection.last_cursor]) else panic("has one")
+  match rng.below(29) {
+    0..=5 => :upload(random_image(edit rng, minute))
+    6 => :images
+    7..=9 => :list(image.name, pick(edit rng, Listing.all))
+    10..=14 => :choose(image.name, number, pick(edit rng, nearby).id)
+    15 => :reject(image.name, number)
+    16 => :discard(image.name)
+    // Without this, an uncalibrated image would hold up nearly all of the larger commits.
+    17..=18 =>
+      :discard(connection.images.first_where(each => each.offset() is none)?.name else "m9")
+    19..=20 => :commit
+    21..=22 => :history(pick(edit rng, sky).id)
+    23 => :close(cursor)
+    else => :fetch(cursor, pick(edit rng, [1, 2, 100]))
+  }
+}
+
+type Night {
+  connections: List<Connection>,
+  committed: List<Committed> = [],
+  replies: List<Text> = [],
+}
+
+fn Night.compare(edit self, who: Int, request: Request) {
+  expected = @connections[who].reply(request, edit @committed)
+  expect "{request.lines()} => {send(@connections[who].name, request.lines())}"
+    == "{request.lines()} => {expected}"
+  @replies.push(expected)
+}
+
+fn Night.reconnect(edit self, who: Int) {
+  Connection { name, student, .. } = @connections[who]
+  close(name)
+  log_in(name, student)
+  @connections[who] = Connection { name, student }
+}
+
+fn Night.lose_power(edit self) {
+  power_loss()
+  start([])
+  for who in 0..@connections.size { @reconnect(who) }
+}
+
+// Returns the replies.
+fn play_night(seed: u64, steps: Int) -> List<Text> {
+  var rng = random.new(seed)
+  var night = Night {
+    connections: [
+      Connection { name: "ann", student: "ann" },
+      Connection { name: "ann-again", student: "ann" },
+      Connection { name: "bo", student: "bo" },
+    ],
+  }
+
+  with_server(catalog: model.catalog_file(), () => {
+    log_in("ann-again", "ann")
+    for _ in 0..steps {
+      who = rng.below(night.connections.size)
+      minute = night.committed.size / 6  // Otherwise every image would soon have been committed.
+      match rng.below(300) {
+        0 => night.lose_power()
+        1..=2 => night.reconnect(who)
+        else => night.compare(who, random_request(edit rng, night.connections[who], minute))
+      }
+    }
+
+    night.lose_power()
+    for star in sky {
+      night.compare(0, :history(star.id))
+      night.compare(0, :fetch(night.connections[0].last_cursor, 100))
+    }
+  })
+
+  night.replies
+}
+
+test "the server gives the model's replies" (seed: u64) {
+  set_time_limit(120s)
+  _ = play_night(seed, 200)
+}
+
+test "the server gives the model's replies on a long night, which has each kind" {
+  set_time_limit(120s)
+  heard = play_night(1, 2_000).join("\n")
+  for code in ["missing", "exists", "taken", "uncalibrated", "committed", "limit"] {
+    expect heard.contains("ERR {code}")
+  }
+
+  for part in ["OK images=1", "OK images=3", " chosen\n", " matched\n", "references=4", "left=2"] {
+    expect heard.contains(part)
+  }
+}
