@@ -336,3 +336,64 @@ test "whatever fails, a commit is saved whole or not at all, and a confirmed one
     if reply.starts_with("ERR down") { expect not was_saved }
   })
 }
+
+// ## Commits that overlap or are repeated
+
+const committed_stars: List<Text> = ["ref-1", "ref-2", "ref-3", "mira"]
+
+fn history_sizes(connection: Str) -> List<Int> {
+  committed_stars.map(id => Int(rows_of(connection, "HISTORY {id}").size))
+}
+
+test "whatever fails, sending a commit again and then uploading again adds the image just once" {
+  with_server(() => {
+    expect upload("ann", "m1").starts_with("OK")
+    replies = [simulate(() => send("ann", "COMMIT")), send("ann", "COMMIT")]
+    was_confirmed = replies.any(reply => reply.starts_with("OK") or reply == already_committed)
+
+    power_loss()
+    start([])
+    log_in("later", "ann")
+    if was_confirmed or history_sizes("later") != [0, 0, 0, 0] {
+      expect upload("later", "m1") == already_committed
+    } else {
+      upload_and_commit("later", "m1", dusk)
+    }
+
+    expect history_sizes("later") == [1, 1, 1, 1]
+  })
+}
+
+test "whatever fails while two students commit, each keeps their own outcome and earlier readings" {
+  with_server(() => {
+    upload_and_commit("bo", "earlier", dusk)
+    students = ["ann", "bo"]
+    for student in students { expect upload(student, "m1", dawn).starts_with("OK") }
+    replies = simulate(() => tasks.map(students, student => send(student, "COMMIT")))
+
+    power_loss()
+    start([])
+    log_in("later", "bo")
+    rows = rows_of("later", "HISTORY mira")
+    var expected: List<Text> = ["{dusk} 11.500 bo earlier matched"]
+    for i, student in students {
+      row = "{dawn} 11.500 {student} m1 matched"
+      may_be_saved = replies[i].is_empty() or replies[i].starts_with("ERR unsure")
+      if replies[i].starts_with("OK") or (may_be_saved and rows.has(row)) { expected.push(row) }
+    }
+
+    expect rows == expected
+    expect history_sizes("later").all(size => size == rows.size)
+  })
+}
+
+test "a commit is neither confirmed nor seen until it's on the disk" {
+  with_server(() => {
+    expect upload("ann", "m1").starts_with("OK")
+    set_disk_fault(:slow(3s))
+    expect write_bytes("ann", "COMMIT\n", 1s).bytes().is_empty()
+    expect history_sizes("bo") == [0, 0, 0, 0]
+    expect send("ann", "") == "OK images=1 readings=4 undecided=1"
+    expect history_sizes("bo") == [1, 1, 1, 1]
+  })
+}
