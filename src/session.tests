@@ -15,7 +15,7 @@ fn Session.upload(edit self, name: Name, count: Size, star_count: Size = 0) {
 
 test "the quota on images is exact, and discarding one makes room" {
   var session = Session()
-  for i in 0..max_images { session.upload("{i}", 0) }
+  for i in 0..1_000 { session.upload("{i}", 0) }
   expect session.upload("extra", 0) fails Rejection { code: :limit, .. }
   session.discard("7")
   session.upload("extra", 0)
@@ -23,14 +23,14 @@ test "the quota on images is exact, and discarding one makes room" {
 
 test "the quota on detections covers all of a session's images" {
   var session = Session()
-  session.upload("large", max_detections - 1)
+  session.upload("large", 99_999)
   expect session.upload("small", 2) fails Rejection { code: :limit, .. }
   session.upload("small", 1)
 }
 
 test "the quota on candidates covers all of a session's images" {
   var session = Session()
-  session.upload("large", max_candidates / 100 - 1, star_count: 100)
+  session.upload("large", 4_999, star_count: 100)
   expect session.upload("small", 1, star_count: 101) fails Rejection { code: :limit, .. }
   session.upload("small", 1, star_count: 100)
 }

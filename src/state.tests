@@ -29,7 +29,7 @@ test "one commit can't add the same image twice" {
 
 test "the quota on readings is exact, and each student has their own" {
   var state = State {}
-  state.usage.put("ann", Usage { readings: max_readings_per_student - 1 })
+  state.usage.put("ann", Usage { readings: 1_999_999 })
   state.commit("ann", [one_reading("m1")])
   expect state.commit("ann", [one_reading("m2")]) fails Rejection { code: :limit, .. }
   state.commit("bo", [one_reading("m2")])

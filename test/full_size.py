@@ -125,6 +125,9 @@ def check_largest_image(client, field):
         assert len(client.rows("AMBIGUOUS crowded")) == FIELD_COUNT
     with timed("choose 100 times"):
         assert all(client.send(f"CHOOSE crowded {i + 1} s{i}") == "OK" for i in range(100))
+
+    # A full session uses up none of another student's quotas.
+    assert Client("bo").fields(upload("crowded", field, radius=15))["ambiguous"] == str(FIELD_COUNT)
     assert client.send("DISCARD crowded") == "OK"
 
     with timed("upload and list the most detections"):
