@@ -18,6 +18,7 @@ import ./talk
 // There's just one way to write to the histories, so the claims along it cover all that's saved.
 claim never uses saved_state.Database.change except [commands.save]
 claim never uses commands.save except [commands.Client.commit]
+claim never uses saved_state.Database.write
 
 data Options is cli.Cli {
   listen: net.Address,  // where students connect
