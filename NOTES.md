@@ -6,6 +6,7 @@
 - **Does a session outlive its connection?** We say no. Like a database transaction, it's dropped if the connection ends before a commit.
 - **Should undecided detections hold up a commit?** We say no. They're left out and counted in the reply, and can't be added to that image later.
 - **Changed since when?** We compare with the catalog's magnitude, and not with the class's history. There's one brightness scale, with no filters or colors.
+- **Is it private that someone has a large session?** We say no. Sessions share the server's memory and time, so `ERR down` or a slow reply can show that others have uploaded a lot, though not who or what. Hiding that would mean setting memory aside for each student.
 
 ## Rules that must always hold
 1. A search finds the same stars as a full scan, even at the poles and where right ascension wraps around.
@@ -22,10 +23,11 @@
 - A cone includes its edge, with about a microarcsecond to spare. That grows to about an arcsecond as the radius nears 180 degrees. Stars at the same distance are listed by id.
 - With an even number of references, the offset is halfway between the middle two, rounded down.
 - Rejecting a detection doesn't make its rival's match clear. The rival still has to be chosen.
+- A clear match is marked `matched` even if it was chosen, as when it's brought back after a rejection.
 - One bad line refuses a whole upload. One bad row or repeated id in the catalog stops the server from starting, with exit code 2.
 - A cursor gives the rows that there were when it was opened.
 - A star keeps its history if a later catalog leaves it out.
-- A refused request changes nothing. A failed login or a line of over 1,024 bytes also closes the connection.
+- A refused request changes nothing. `ERR unsure` isn't a refusal, since that commit may have been saved. A failed login or a line of over 1,024 bytes also closes the connection.
 - A connection is closed after a minute of silence before its login, or an hour after. A request has five minutes to arrive.
 - A session holds 1,000 images, 100,000 detections and 500,000 candidates. A connection has 8 cursors, and a page has up to 10,000 rows. A student has 8 connections, and can commit 2,000,000 readings in all.
 - If memory runs short while a request is being worked out, it gets `ERR down` and the session is kept. If it runs out while one is being read or sent, the connection may be closed.
