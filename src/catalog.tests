@@ -87,3 +87,8 @@ test "stars at one place are listed by id, and an empty catalog finds nothing" {
   expect catalog.search(cone).map(star => "{star.id}") == ["a", "b", "c"]
   expect Catalog.from_csv(header).search(cone).is_empty()
 }
+
+test "a cone that's nearly the whole sky leaves out the star opposite its center" {
+  catalog = Catalog.from_csv("{header}near,20,31,1,no\nopposite,200,-30,1,no\n")
+  expect catalog.search(Cone(Position(20, 30), 647_999.5)).map(star => "{star.id}") == ["near"]
+}
