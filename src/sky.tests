@@ -7,16 +7,32 @@ expect at("0", "90").separation(at("77", "90")) == 0
 expect at("0", "5").separation(at("360", "5")) == 0
 expect at("20", "30").separation(at("200", "-30")) == 648_000
 
-// Going along a meridian changes the angle by exactly the change in declination.
-test "a cone takes in its edge, and nothing a milliarcsecond past it" (
+// Going along a meridian changes the angle by exactly the change in declination. This heads for the
+// farther pole, and carries on over it.
+fn Position.along_meridian(self, distance: Degrees) -> Position {
+  dec = if @dec > 0 { @dec - distance } else { @dec + distance }
+  if dec.abs() <= 90 { return Position(@ra, dec) }
+  far_side = if @ra < 180 { @ra + 180 } else { @ra - 180 }
+  Position(far_side, if dec > 0 { 180 - dec } else { -180 - dec })
+}
+
+// In steps of 0.00001 degrees, which is 36 milliarcseconds.
+type Distance = Int where 1 <= it <= 18_000_000
+
+test "a cone of any size takes in its edge, and nothing a milliarcsecond past it" (
   ra: RightAscension,
   dec: Declination,
+  any_distance: Distance,
 ) {
-  distance: Degrees = each(0.00001, 0.001, 1, 89)
-  radius = Radius.of(Arcseconds.units(distance.units * 36 / 10_000)) else panic("under 90 degrees")
-  star = Position(ra, if dec > 0 { dec - distance } else { dec + distance })
-  expect Cone(Position(ra, dec), radius).has(star)
-  expect not Cone(Position(ra, dec), radius - 0.001).has(star)
+  steps = each(1, 100, 100_000, 8_900_000, 9_000_000, 17_999_900, 17_999_999, 18_000_000)
+  center = Position(ra, dec)
+  for distance in [steps, any_distance] {
+    radius = Arcseconds.units(36 * distance)
+    star = center.along_meridian(Degrees.units(10_000 * distance))
+    expect center.separation(star) == radius
+    expect Cone(center, radius).has(star)
+    expect not Cone(center, radius - 0.001).has(star)
+  }
 }
 
 test "the largest cone takes in everything" (
