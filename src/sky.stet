@@ -61,12 +61,17 @@ pub fn Position.squared_distance(self, other: Position) -> i128 {
   square(@x - other.x) + square(@y - other.y) + square(@z - other.z)
 }
 
+// The same, from the point that's opposite `self` on the sky. This shrinks as the angle grows.
+fn Position.squared_distance_from_opposite(self, other: Position) -> i128 {
+  square(@x + other.x) + square(@y + other.y) + square(@z + other.z)
+}
+
 fn square(n: Int) -> i128 { i128(n) * n }
 
 // The angle between two positions. This formula stays accurate for opposite points too.
 pub fn Position.separation(self, other: Position) -> Arcseconds {
-  squared_sum = square(@x + other.x) + square(@y + other.y) + square(@z + other.z)
-  radians = 2.0 * F64(@squared_distance(other)).sqrt().atan2(F64(squared_sum).sqrt())
+  from_opposite = F64(@squared_distance_from_opposite(other)).sqrt()
+  radians = 2.0 * F64(@squared_distance(other)).sqrt().atan2(from_opposite)
   Arcseconds.from_float(radians * arcseconds_per_radian, :half_even)
     else panic("an angle is at most half a turn")
 }
@@ -79,12 +84,17 @@ const edge_allowance = 4
 
 pub type Reach = Int where 0 <= it <= 2 * sphere_radius + edge_allowance
 
-// `reach` is the straight distance from the center to the edge.
-pub type Cone { pub readonly center: Position, pub readonly reach: Reach }
+// `reach` is the straight distance to the edge from the center. It hardly changes as the radius
+// nears 180 degrees, so there the edge is set by `clearance`, its distance from the opposite point.
+pub type Cone { pub readonly center: Position, pub readonly reach: Reach, clearance: Reach }
 
 pub fn Cone.new(center: Position, radius: Radius) -> Cone {
-  half_chord = coordinate((F64(radius) / arcseconds_per_radian / 2.0).sin())
-  Cone { center, reach: 2 * half_chord + edge_allowance }
+  half_angle = F64(radius) / arcseconds_per_radian / 2.0
+  Cone {
+    center,
+    reach: 2 * coordinate(half_angle.sin()) + edge_allowance,
+    clearance: max(2 * coordinate(half_angle.cos()) - edge_allowance, 0),
+  }
 }
 
 pub fn Cone.has(self, position: Position) -> Bool {
@@ -93,4 +103,5 @@ pub fn Cone.has(self, position: Position) -> Bool {
   claim if result { -@reach <= position.z - @center.z <= @reach }
 
   @center.squared_distance(position) <= square(@reach)
+    and @center.squared_distance_from_opposite(position) >= square(@clearance)
 }
