@@ -92,3 +92,8 @@ test "a cone that's nearly the whole sky leaves out the star opposite its center
   catalog = Catalog.from_csv("{header}near,20,31,1,no\nopposite,200,-30,1,no\n")
   expect catalog.search(Cone(Position(20, 30), 647_999.5)).map(star => "{star.id}") == ["near"]
 }
+
+test "stars in a ring around the pole are listed by id" {
+  catalog = Catalog.from_csv("{header}a,10,89,1,no\nb,50,89,1,no\nc,100,89,1,no\n")
+  expect catalog.search(Cone(Position(0, 90), 3_600)).map(star => "{star.id}") == ["a", "b", "c"]
+}
