@@ -97,3 +97,20 @@ test "stars in a ring around the pole are listed by id" {
   catalog = Catalog.from_csv("{header}a,10,89,1,no\nb,50,89,1,no\nc,100,89,1,no\n")
   expect catalog.search(Cone(Position(0, 90), 3_600)).map(star => "{star.id}") == ["a", "b", "c"]
 }
+
+// Each star has a twin on the other side of the center, along its meridian.
+test "a search is in order of the separations that it shows, and then of id" (seed: u64) {
+  var rng = random.new(seed), file: Text = header
+  center = Place { ra: 360.0 * rng.float(), dec: (160.0 * rng.float() - 80.0).round_to(9) }
+  spread = each(0.00001, 0.01, 10.0)
+  for i in 0..20 {
+    distance = (spread * rng.float()).round_to(9)
+    for (side, dec) in [("north", center.dec + distance), ("south", center.dec - distance)] {
+      file.add("{i}-{side},{center.ra.to_fixed(9)},{dec.to_fixed(9)},10,yes\n")
+    }
+  }
+
+  found = Catalog.from_csv(file).search(Cone(center.position(), 36_000))
+  expect found.size == 40
+  expect found.map(star => (center.position().separation(star.position), "{star.id}")).is_sorted()
+}
