@@ -22,12 +22,12 @@ pub fn Catalog.new(stars: [Frozen<Star>]) -> Catalog fails InvalidCatalog {
 
 pub fn Catalog.star(self, id: Str) -> Frozen<Star>? { @by_id.get(id) }
 
-// Returns the stars in a cone, nearest first, and by id where they tie.
+// Returns the stars in a cone, nearest first, and by id where they tie to the milliarcsecond.
 pub fn Catalog.search(self, cone: Cone) -> List<Frozen<Star>> {
   claim is_permutation(result, @index.stars.filter(star => cone.has(star.position)))
 
   var found = @index.search(cone)
-  found.sort_by(star => (cone.center.squared_distance(star.position), star.id[..]))
+  found.sort_by(star => (cone.center.separation(star.position), star.id[..]))
   found
 }
 

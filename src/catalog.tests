@@ -72,7 +72,7 @@ test "a search agrees with a full scan, at the poles and where coordinates wrap"
       if center.arcseconds_to(place) <= F64(radius) { expected.push(i) }
     }
 
-    expected.sort_by(i => center.arcseconds_to(places[i]))
+    expected.sort_by(i => (center.arcseconds_to(places[i]).round_to(3), "{i}"))
     found = catalog.search(Cone(center.position(), radius))
     expect found.map(star => "{star.id}") == expected.map(i => "{i}")
     total_found += found.size
