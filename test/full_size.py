@@ -1,98 +1,22 @@
 #!/usr/bin/env python3
-"""Runs the built server on a large catalog, with the largest sessions that its quotas allow.
-
-The test runner sets PROGRAM and PORT, and starts this in an empty folder.
-"""
-import contextlib
+"""Runs the built server on a large catalog, with the largest sessions that its quotas allow."""
 import math
-import os
 import random
-import socket
-import subprocess
-import time
 from concurrent.futures import ThreadPoolExecutor
 
-PORT = int(os.environ["PORT"])
-STUDENTS = ["ann", "bo", "cy", "di"]
-TAKEN = "2027-01-06T22:15:00.000Z"
+from harness import FIELD_COUNT, STUDENTS, TAKEN, Client, launch, make_field, running, timed, upload, write_catalog
+
 STAR_COUNT = 1_000_000
-FIELD_COUNT = 100_000  # This many of the stars are in a grid that straddles the wrap in RA.
-
-
-def token(student):
-    return f"{student}-0123456789abcdef"
 
 
 def make_stars():
-    stars = [((i % 400 - 200) / 250 % 360, (i // 400 - 125) / 250) for i in range(FIELD_COUNT)]
+    stars = make_field()
     rng = random.Random(1)
     while len(stars) < STAR_COUNT:
         dec = math.degrees(math.asin(rng.uniform(-1, 1)))
         if abs(dec) > 0.6:
             stars.append((round(rng.uniform(0, 360), 6), round(dec, 6)))
     return stars
-
-
-def write_catalog(path, stars):
-    with open(path, "w") as file:
-        file.write("id,ra,dec,mag,steady\n")
-        file.writelines(f"s{i},{ra},{dec},12,yes\n" for i, (ra, dec) in enumerate(stars))
-
-
-@contextlib.contextmanager
-def timed(what):
-    start = time.monotonic()
-    yield
-    print(f"{time.monotonic() - start:6.2f} s  {what}", flush=True)
-
-
-def launch(catalog, port=PORT, **settings):
-    tokens = ",".join(f"{student}:{token(student)}" for student in STUDENTS)
-    command = [os.environ["PROGRAM"], "--listen", f"127.0.0.1:{port}", "--catalog", catalog]
-    environment = {**os.environ, "TOKENS": tokens, **settings}
-    return subprocess.Popen(command, env=environment, stdout=subprocess.PIPE, text=True)
-
-
-@contextlib.contextmanager
-def running(catalog, **settings):
-    """Kills the server afterward, if it's still running."""
-    server = launch(catalog, **settings)
-    try:
-        with timed("start"):
-            assert server.stdout.readline().startswith("listening on")
-        yield server
-    finally:
-        server.kill()
-        server.wait()
-
-
-class Client:
-    def __init__(self, student):
-        self.socket = socket.create_connection(("127.0.0.1", PORT), timeout=120)
-        self.replies = self.socket.makefile()
-        assert self.send(f"LOGIN {token(student)}") == f"OK {student}"
-
-    def send(self, request):
-        self.socket.sendall(f"{request}\n".encode())
-        return self.replies.readline().rstrip("\n")
-
-    def fields(self, request):
-        reply = self.send(request)
-        assert reply.startswith("OK "), reply
-        return dict(word.split("=") for word in reply.split()[1:])
-
-    def rows(self, request):
-        cursor, rows = self.fields(request)["cursor"], []
-        while True:
-            page = self.fields(f"FETCH {cursor} 10000")
-            rows += [self.replies.readline().rstrip("\n") for _ in range(int(page["rows"]))]
-            if page["left"] == "0":
-                return rows
-
-
-def upload(image, places, radius=2):
-    lines = "".join(f"{ra} {dec} 10.5\n" for ra, dec in places)
-    return f"UPLOAD {image} {TAKEN} {radius}\n{lines}END"
 
 
 def full_scan(stars, center_ra, center_dec, degrees):

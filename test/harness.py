@@ -1,0 +1,85 @@
+"""Helpers for the scripts that run the built server.
+
+The test runner sets PROGRAM and PORT, and starts each script in an empty folder.
+"""
+import contextlib
+import os
+import socket
+import subprocess
+import time
+
+PORT = int(os.environ["PORT"])
+STUDENTS = ["ann", "bo", "cy", "di"]
+TAKEN = "2027-01-06T22:15:00.000Z"
+FIELD_COUNT = 100_000
+
+
+def token(student):
+    return f"{student}-0123456789abcdef"
+
+
+def make_field():
+    """Returns the places in a grid that straddles the wrap in RA."""
+    return [((i % 400 - 200) / 250 % 360, (i // 400 - 125) / 250) for i in range(FIELD_COUNT)]
+
+
+def write_catalog(path, stars):
+    with open(path, "w") as file:
+        file.write("id,ra,dec,mag,steady\n")
+        file.writelines(f"s{i},{ra},{dec},12,yes\n" for i, (ra, dec) in enumerate(stars))
+
+
+@contextlib.contextmanager
+def timed(what):
+    start = time.monotonic()
+    yield
+    print(f"{time.monotonic() - start:6.2f} s  {what}", flush=True)
+
+
+def launch(catalog, port=PORT, **settings):
+    tokens = ",".join(f"{student}:{token(student)}" for student in STUDENTS)
+    command = [os.environ["PROGRAM"], "--listen", f"127.0.0.1:{port}", "--catalog", catalog]
+    environment = {**os.environ, "TOKENS": tokens, **settings}
+    return subprocess.Popen(command, env=environment, stdout=subprocess.PIPE, text=True)
+
+
+@contextlib.contextmanager
+def running(catalog, **settings):
+    """Kills the server afterward, if it's still running."""
+    server = launch(catalog, **settings)
+    try:
+        with timed("start"):
+            assert server.stdout.readline().startswith("listening on")
+        yield server
+    finally:
+        server.kill()
+        server.wait()
+
+
+class Client:
+    def __init__(self, student):
+        self.socket = socket.create_connection(("127.0.0.1", PORT), timeout=120)
+        self.replies = self.socket.makefile()
+        assert self.send(f"LOGIN {token(student)}") == f"OK {student}"
+
+    def send(self, request):
+        self.socket.sendall(f"{request}\n".encode())
+        return self.replies.readline().rstrip("\n")
+
+    def fields(self, request):
+        reply = self.send(request)
+        assert reply.startswith("OK "), reply
+        return dict(word.split("=") for word in reply.split()[1:])
+
+    def rows(self, request):
+        cursor, rows = self.fields(request)["cursor"], []
+        while True:
+            page = self.fields(f"FETCH {cursor} 10000")
+            rows += [self.replies.readline().rstrip("\n") for _ in range(int(page["rows"]))]
+            if page["left"] == "0":
+                return rows
+
+
+def upload(image, places, radius=2):
+    lines = "".join(f"{ra} {dec} 10.5\n" for ra, dec in places)
+    return f"UPLOAD {image} {TAKEN} {radius}\n{lines}END"
