@@ -60,7 +60,8 @@ class Client:
     def __init__(self, student):
         self.socket = socket.create_connection(("127.0.0.1", PORT), timeout=120)
         self.replies = self.socket.makefile()
-        assert self.send(f"LOGIN {token(student)}") == f"OK {student}"
+        reply = self.send(f"LOGIN {token(student)}")
+        assert reply == f"OK {student}", reply
 
     def send(self, request):
         self.socket.sendall(f"{request}\n".encode())
