@@ -1,6 +1,6 @@
 // Tries each limit in NOTES.md from both sides. The numbers are written out, so that a change to
 // one of the code's constants is noticed.
-import server/scenarios { wait, write_bytes }
+import server/scenarios { wait, write_bytes, write_bytes_until }
 import ./scenes { detections, dusk, rows_of, send, token, upload, with_server }
 
 with scenarios
@@ -39,6 +39,27 @@ test "a connection has a minute to log in" {
     wait(55s)
     expect send("prompt", "LOGIN {token("ann")}") == "OK ann"
     expect write_bytes("late", "", 10s).bytes() == "BYE timed out\n"
+  })
+}
+
+table Noise | bytes: Str {
+  line_end  | "\n"
+  crlf      | "\r\n"
+  space     | " "
+  verb      | "LOGIN"
+}
+
+// That's a minute to begin the line, and five to finish it. The stranger repeats its pattern, and
+// is never silent for long enough to time out.
+test "whatever a stranger sends, it's gone within six minutes" (pattern: [Noise; 3]) {
+  with_server(() => {
+    expect write_bytes("stranger", "", 55s).bytes().is_empty()
+    for turn in 0..6 {
+      reply = write_bytes_until("stranger", pattern[turn % 3].bytes, 50.5s, it => it.is_closed())
+      if reply.is_closed() { return }
+    }
+
+    panic("the stranger is still connected")
   })
 }
 
