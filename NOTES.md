@@ -18,7 +18,7 @@
 
 ## Other rules
 - An image is known by its student, its time and its name together. So a name can be used again on another night, and the same exposure under a new name counts as a new image.
-- The name of a star, an image or a student is 1 to 64 visible ASCII characters, and its case matters. A command's case doesn't, and blank lines are ignored.
+- The name of a star, an image or a student is 1 to 64 visible ASCII characters, and its case matters. A command's case doesn't, and blank lines after the login are ignored.
 - Right ascension is from 0 to 360, and a magnitude is from -50 to 50. Input is rounded to 9 places for degrees and 3 for arcseconds and magnitudes. Times are RFC 3339, and are cut to milliseconds.
 - A cone includes its edge, with about a microarcsecond to spare. Stars that show the same separation are listed by id.
 - With an even number of references, the offset is halfway between the middle two, rounded down.

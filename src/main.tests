@@ -8,8 +8,11 @@ import ./scenes { detections, dusk, log_in, rows_of, send, token, upload, with_s
 with scenarios
 
 test "nothing is served without a valid token" {
-  (line, explanation) =
-    each(("STAR mira", "begin with LOGIN TOKEN"), ("LOGIN ann", "that token isn't known"))
+  (line, explanation) = each(
+    ("STAR mira", "begin with LOGIN TOKEN"),
+    ("", "begin with LOGIN TOKEN"),
+    ("LOGIN ann", "that token isn't known"),
+  )
   with_server(() => {
     reply = write_bytes("stranger", "{line}\nLOGIN {token("ann")}\nSTAR mira\n", 10s)
     expect reply.bytes() == "ERR denied {explanation}\n"

@@ -70,9 +70,11 @@ fn serve_student(edit connection: listener.Connection, student: Name, catalog: C
   }
 }
 
-// Returns the student's name.
+// Returns the student's name. This reads just one line, even if it's blank, since a full listener
+// only evicts a connection that has had nothing read from it.
 fn log_in(edit connection: listener.Connection, tokens: config.Tokens) -> Name {
-  token = protocol.parse_login(wait_for_request(edit connection))
+  connection.mark_idle()
+  token = protocol.parse_login(read_line(edit connection))
   match auth_throttle.verify_token_text(connection.socket, token, tokens) {
     :valid(name) => Name.of(name) else panic("main checked the students' names")
     :invalid => fail Rejection(:denied, "that token isn't known")
