@@ -17,6 +17,9 @@ import ./state { State }
 const max_line_size = 1_024
 const idle_timeout_after_login = 1h
 
+// A student may send this much before reading a reply, which is enough for the largest session.
+const max_read_ahead = 16 << 20
+
 // With the quotas on sessions and cursors, this bounds the memory that one student can hold.
 const connections_per_student = slots.Limit { name: "connections", max_per_key: 8 }
 
@@ -53,20 +56,23 @@ pub fn handle_connection(
 fn serve_student(edit connection: listener.Connection, student: Name, catalog: Catalog)
     uses network.io, tasks, Clock, Log, Random, saved_state.Store {
   // Replies go only to this connection, and only requests reach the store.
-  claim never uses network.io except [listener.Connection.send, listener.Connection.read_line]
+  claim never uses network.io except [
+    listener.Connection.send_while_reading,
+    listener.Connection.read_line,
+  ]
   claim never uses saved_state.Store except [Client.run]
 
   connection.idle_timeout = idle_timeout_after_login
-  connection.send("OK {student}\n")
+  send_reply(edit connection, "OK {student}")
   var client = Client(student)
   loop {
     line = wait_for_request(edit connection)
-    if protocol.is_only(line, "QUIT") { return connection.send("BYE\n") }
+    if protocol.is_only(line, "QUIT") { return send_reply(edit connection, "BYE") }
     reply = client.run(read_request(edit connection, line), catalog) catch Rejection(rejection) {
       refusal(rejection)
     }
 
-    connection.send("{reply}\n")
+    send_reply(edit connection, reply)
   }
 }
 
@@ -118,6 +124,10 @@ fn wait_for_request(edit connection: listener.Connection) -> Text {
 
 fn read_line(edit connection: listener.Connection) -> Text {
   connection.read_line(max_line_size).utf8_lossy()
+}
+
+fn send_reply(edit connection: listener.Connection, reply: Str) {
+  connection.send_while_reading("{reply}\n", max_read_ahead)
 }
 
 fn refusal(rejection: Rejection) -> Text { "ERR {rejection.code.name} {rejection.explanation}" }
