@@ -30,5 +30,5 @@
 - A refused request changes nothing. `ERR unsure` isn't a refusal, since that commit may have been saved. A failed login or a line of over 1,024 bytes also closes the connection.
 - A connection is closed after a minute of silence before its login, or an hour after. A request has five minutes to arrive.
 - A student can send 16 MiB of requests before reading a reply. A connection is closed if a reply can't be sent for a minute.
-- A session holds 1,000 images, 100,000 detections and 500,000 candidates. A connection has 8 cursors, and a page has up to 10,000 rows. A student has 8 connections, and can commit 2,000,000 readings in all.
+- A session holds 1,000 images, 100,000 detections and 500,000 candidates. A connection has 8 cursors, and a page has up to 10,000 rows. A student has 8 connections, and can commit 2,000,000 readings in all. A request gets 30 seconds of processor time.
 - If memory runs short while a request is being worked out, it gets `ERR down` and the session is kept. If it runs out while one is being read or sent, the connection may be closed.

@@ -118,14 +118,21 @@ pub fn Client.run(edit self, request: Request, catalog: Catalog) -> Text
   }
 }
 
-// Runs work that may be long or large, without holding up other clients. If memory runs out, only
-// this request fails, and the session is kept.
+// The largest upload takes 6 s in a field of a million stars to the square degree.
+const work_limits = tasks.Limits { cpu: :total(30s) }
+
+// Runs work that may be long or large, without holding up other clients. If memory or time runs
+// out, only this request fails, and the session is kept.
 fn compute<T: Copy + Owned>(work: pure fn() -> T fails Rejection) -> Frozen<T> {
   result = tasks.isolated(
-    () => cores.compute(() => Frozen.of(work()))
+    limits: work_limits,
+    () => cores.compute(() => Frozen.of(work())),
   ) catch tasks.StopReport(report) {
-    if report.reason is :memory { fail Rejection(:down, "the server is short of memory") }
-    fail listener.EndReason.stopped(report.reason)
+    match report.reason {
+      :memory => fail Rejection(:down, "the server is short of memory")
+      :cpu => fail Rejection(:limit, "that took too long, so try a smaller radius")
+      :panic | :canceled | :shutdown => fail listener.EndReason.stopped(report.reason)
+    }
   }
 
   result else fail listener.EndReason.aborted
