@@ -31,4 +31,4 @@
 - A connection is closed after a minute of silence before its login, or an hour after. A request has five minutes to arrive.
 - A student can send 16 MiB of requests before reading a reply. A connection is closed if a reply can't be sent for a minute.
 - A session holds 1,000 images, 100,000 detections and 500,000 candidates. A connection has 8 cursors, and a page has up to 10,000 rows. A student has 8 connections, and can commit 2,000,000 readings in all. A request gets 30 seconds of processor time.
-- If memory runs short while a request is being worked out, it gets `ERR down` and the session is kept. If it runs out while one is being read or sent, the connection may be closed.
+- If memory runs short while a request is being worked out, it gets `ERR down` and the session is kept. A commit that had begun to be written gets `ERR unsure` instead. Uploads are refused once memory is 70% full. Near that point, reading a large upload or fetching a large page may close the connection.

@@ -2,6 +2,7 @@
 import cores
 import error
 import tasks
+import server/config
 import server/listener
 import server/rules
 import server/saved_state { Database }
@@ -21,6 +22,29 @@ import ./submission { Submission }
 pub type Client { student: Name, session: Session = Session(), cursors: Cursors = Cursors() }
 
 pub fn Client.new(student: Name) -> Client { Client { student } }
+
+// Calls `run`. Saving a commit takes much memory, and can't be done in `compute`. So a commit gets
+// its own task and a copy of the client, and running out of memory ends only that task.
+pub fn Client.reply_to(edit self, request: Request, catalog: Catalog) -> Text {
+  claim before Client.run(client, asked, _) { identical(client, old self) and asked == request }
+  claim @student == old @student
+  claim if fails { identical(self, old self) }
+  claim if succeeds and request is :commit {
+    Client.commit returned _ and @session.images.is_empty()
+  }
+
+  if request is not :commit { return @run(request, catalog) }
+  (reply, emptied) = tasks.isolated(count_frozen: false, () => {
+    var draft = copy self
+    (draft.run(request, catalog), draft)
+  }) catch tasks.StopReport(report) {
+    if report.reason is :memory { fail not_confirmed(may_be_saved: report.had_side_effect) }
+    fail listener.EndReason.stopped(report.reason)
+  }
+
+  self = emptied
+  reply
+}
 
 // Returns the reply. Keep the list of ports short, since any other could carry one client's
 // detections to the next.
@@ -78,7 +102,11 @@ pub fn Client.run(edit self, request: Request, catalog: Catalog) -> Text
     }
     :upload(upload) => {
       database.state().check_not_committed(@student, upload.taken, upload.name)
-      image = compute(() => @session.prepare(upload, catalog)).into_owned()
+      prepared = compute(() => @session.prepare(upload, catalog))
+
+      // If sessions grew much past this point, the store would refuse every commit.
+      if not config.has_memory_for_growth() { fail short_of_memory() }
+      image = prepared.into_owned()
       reply = "OK {rows.summary(image)}"
       prove image.name == upload.name  // `prepare` found that this name is free.
       @session.add(image)
@@ -129,7 +157,7 @@ fn compute<T: Copy + Owned>(work: pure fn() -> T fails Rejection) -> Frozen<T> {
     () => cores.compute(() => Frozen.of(work())),
   ) catch tasks.StopReport(report) {
     match report.reason {
-      :memory => fail Rejection(:down, "the server is short of memory")
+      :memory => fail short_of_memory()
       :cpu => fail Rejection(:limit, "that took too long, so try a smaller radius")
       :panic | :canceled | :shutdown => fail listener.EndReason.stopped(report.reason)
     }
@@ -137,6 +165,8 @@ fn compute<T: Copy + Owned>(work: pure fn() -> T fails Rejection) -> Frozen<T> {
 
   result else fail listener.EndReason.aborted
 }
+
+fn short_of_memory() -> Rejection { Rejection(:down, "the server is short of memory") }
 
 fn no_such_star(id: Name) -> Rejection { Rejection(:missing, "the catalog has no star {id}") }
 
@@ -176,11 +206,15 @@ fn save(student: Name, submissions: [Submission]) {
     (state, _) => state.commit(student, submissions),
   ) catch error.Error(e) {
     Log.line("can't save a commit: {e}")
-    if e.had_no_effect() {
-      fail Rejection(:down, "nothing was saved, so try again later")
-    }
+    fail not_confirmed(may_be_saved: not e.had_no_effect())
+  }
+}
 
-    fail Rejection(:unsure, "it may have been saved, and it's safe to try again")
+fn not_confirmed(may_be_saved: Bool) -> Rejection {
+  if may_be_saved {
+    Rejection(:unsure, "it may have been saved, and it's safe to try again")
+  } else {
+    Rejection(:down, "nothing was saved, so try again later")
   }
 }
 

@@ -59,7 +59,9 @@ fn Match.holds(self, id: Str) -> Bool { @accepted_star() is some(star) and star.
 
 // ## One image
 
-pub type Matches { pub readonly all: List<Match>, pub readonly candidate_count: Int }
+// A Frozen isn't charged to its connection, which would be stopped for its size if memory ran
+// short.
+pub type Matches { pub readonly all: List<Frozen<Match>>, pub readonly candidate_count: Int }
   // **One each.** Within one image, no star receives two detections.
   claim every i, first in @all {
     every j, second in @all {
@@ -110,7 +112,7 @@ pub fn Matches.choose(edit self, index: Int, id: Str) {
     fail Rejection(:taken, "detection {holder + 1} already has {id}")
   }
 
-  @all[index].decision = :chosen(star)
+  @all[index].edit_value(each => each.decision = :chosen(star))
 }
 
 // Leaves a detection out of the calibration and the commit, until a star is chosen for it.
@@ -123,10 +125,14 @@ pub fn Matches.reject(edit self, index: Int) {
   claim if fails { identical(self, old self) }
 
   @check_exists(index)
-  @all[index].decision = :rejected
+  @all[index].edit_value(each => each.decision = :rejected)
 }
 
-pub spec fn differ_only_in_decision(after: [Match], before: [Match], index: Int) -> Bool {
+pub spec fn differ_only_in_decision(
+  after: [Frozen<Match>],
+  before: [Frozen<Match>],
+  index: Int,
+) -> Bool {
   after.size == before.size and every i, each in after {
     each.detection == before[i].detection
       and each.candidates == before[i].candidates
@@ -152,11 +158,11 @@ pub fn match_detections(
 
   candidates = find_candidates(detections, radius, catalog, max_candidates)
   is_clear = find_clear(candidates)
-  all = List.filled_by(detections.size, i => Match {
+  all = List.filled_by(detections.size, i => Frozen.of(Match {
     detection: detections[i],
     candidates: candidates[i],
     is_clear: is_clear[i],
-  })
+  }))
 
   Matches { all, candidate_count: candidates.sum(found => found.size) }
 }

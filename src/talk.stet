@@ -68,7 +68,10 @@ fn serve_student(edit connection: listener.Connection, student: Name, catalog: C
   loop {
     line = wait_for_request(edit connection)
     if protocol.is_only(line, "QUIT") { return send_reply(edit connection, "BYE") }
-    reply = client.run(read_request(edit connection, line), catalog) catch Rejection(rejection) {
+    reply = client.reply_to(
+      read_request(edit connection, line),
+      catalog,
+    ) catch Rejection(rejection) {
       refusal(rejection)
     }
 
