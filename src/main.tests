@@ -390,6 +390,24 @@ test "whatever fails while two students commit, each keeps their own outcome and
   })
 }
 
+// A student who's told that an image was committed will discard it.
+test "whatever fails while two connections commit one image, ERR committed means that it's kept" {
+  with_server(() => {
+    log_in("ann-again", "ann")
+    connections = ["ann", "ann-again"]
+    for connection in connections { expect upload(connection, "m1").starts_with("OK") }
+    replies = simulate(() => tasks.map(connections, connection => send(connection, "COMMIT")))
+
+    power_loss()
+    start([])
+    log_in("later", "bo")
+    was_confirmed = replies.any(reply => reply.starts_with("OK") or reply == already_committed)
+    if was_confirmed or history_sizes("later") != [0, 0, 0, 0] {
+      expect history_sizes("later") == [1, 1, 1, 1]
+    }
+  })
+}
+
 test "a commit is neither confirmed nor seen until it's on the disk" {
   with_server(() => {
     expect upload("ann", "m1").starts_with("OK")
