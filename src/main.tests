@@ -254,6 +254,17 @@ test "a commit that can't be saved keeps its session" {
   })
 }
 
+test "a commit whose sync fails is reported as unsure, and can be sent again" {
+  with_server(() => {
+    expect upload("ann", "m1").starts_with("OK")
+    set_disk_fault(:error)
+    expect send("ann", "COMMIT") == "ERR unsure it may have been saved, and it's safe to try again"
+    set_disk_fault(:ok)
+    expect send("ann", "COMMIT") == "OK images=1 readings=4 undecided=1"
+    expect history_sizes("bo") == [1, 1, 1, 1]
+  })
+}
+
 test "when two connections commit the same image at once, only one succeeds" {
   with_server(() => {
     log_in("ann-again", "ann")

@@ -2,7 +2,7 @@
 // that the others are sent. server/two_worlds does that only for HTTP.
 import server/scenarios { checkpoint, close, count_writes_containing, set_disk_fault }
 import ./protocol
-import ./scenes { detections, dusk, log_in, send, upload, with_server }
+import ./scenes { detections, dusk, log_in, send, token, upload, with_server }
 
 with scenarios
 
@@ -134,5 +134,15 @@ test "an image reaches neither the disk nor the log before it's committed" {
     expect send("ann", "DISCARD cloudy") == "OK"
     expect send("ann", "COMMIT").starts_with("OK")
     expect count_writes_containing("nova") > 0
+  })
+}
+
+test "a token never reaches the log, even if it's mistyped or sent in the wrong place" {
+  line = each("LOGIN {token("ann")}", "LOGIN {token("ann")}x", "LOGON {token("ann")}")
+  connection = each("newcomer", "bo")
+  with_server(() => {
+    since = checkpoint()
+    expect not send(connection, line).is_empty()
+    expect since.places_reached(token("ann")).is_empty()
   })
 }
