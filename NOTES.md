@@ -7,6 +7,9 @@
 - **Should undecided detections hold up a commit?** We say no. They're left out and counted in the reply, and can't be added to that image later.
 - **Changed since when?** We compare with the catalog's magnitude, and not with the class's history. There's one brightness scale, with no filters or colors.
 - **Is it private that someone has a large session?** We say no. Sessions share the server's memory and time, so `ERR down` or a slow reply can show that others have uploaded a lot, though not who or what. Hiding that would mean setting memory aside for each student.
+- **Should each student have a share of memory?** We say no. One student's eight connections can hold over a gigabyte, and the largest histories take 0.5 GB each. On a small server that gets others' uploads and commits refused, and can close a connection in the middle of a large upload.
+- **May a student pick any match radius?** We say yes, from 0 to the whole sky. A small one can make a detection between two stars clear, and so a reference, with no choice made. A large one can match a distant star. The alternative is a range that the teacher sets.
+- **Can a wrong commit be taken back?** We say no. A mistyped time, even one in the future, stays in the histories for good, and committing the image again with the right time adds it twice. The alternatives are to refuse future times, or to let a student withdraw an image.
 
 ## Rules that must always hold
 1. A search finds the same stars as a full scan, even at the poles and where right ascension wraps around.

@@ -67,24 +67,27 @@ If a `COMMIT` gets `ERR unsure` or no reply, it's safe to send it again, or to u
 ## What's proved
 The numbers are those of the rules in NOTES.md.
 
-1. **Searches.** The band index finds exactly the stars that a full scan finds, for every catalog and cone. Both use the same test of distance, on integer coordinates. That those agree with angles on the sky is only tested, against the haversine formula, including at the poles and the wrap.
+1. **Searches.** The band index finds exactly the stars that a full scan finds, for every catalog and cone. Both use the same test of distance, on integer coordinates. That those agree with angles on the sky is only tested, against the haversine formula, including at the poles and the wrap, and at the edge of a cone of any size.
 2. **One each.** Within one image, no star receives two detections, whatever is chosen or rejected.
 3. **Choices.** An upload's candidates are what a search finds around its own detections, at its own radius, and none starts out decided. Only `CHOOSE` and `REJECT` decide a detection, and only the one that they name. A commit adds to the histories exactly the clear matches that aren't rejected and the chosen ones, each to its own star. Each has its measured magnitude plus the offset, and is stored as chosen exactly if it was ambiguous.
 4. **Offsets.** Each clear match to a steady star has exactly one vote unless it's rejected, and nothing else has any. The offset is a median of the votes, so if most of them agree to within a range, it's in that range.
-5. **Privacy.** No request but `COMMIT` writes to the store. The compiler checks that a request uses no other shared state, no file and no connection. That the replies don't depend on another connection's uncommitted work is only tested.
+5. **Privacy.** No request but `COMMIT` writes to the store. The compiler checks that a request uses no other shared state, no file and no connection. An upload does ask how full memory is. That the replies don't otherwise depend on another connection's uncommitted work is only tested.
 6. **Commits.** `COMMIT` passes all of the session's images and no others to one change of the store, under the name that the login's token check gave. It's confirmed, and the session is emptied, exactly when the store confirms that change. The histories refuse it exactly when an image would be added twice, or the student's count of readings would go over the quota. No change alters or removes an earlier reading. That the store saves a change whole or not at all, and keeps it through a crash, is only tested.
 
 It's also proved that a refused request leaves the session and the cursors as they were, and that the store confirmed no change for it. After `ERR unsure`, the store may have saved one all the same.
 
-The proofs about requests begin with a parsed request, and end before its reply is worded. They take the libraries' word for the store and for tasks, and don't cover a panic or running out of memory. src/commands.stet has the claims on each request, and src/provenance.stet follows detections into the histories.
+The proofs about requests begin with a parsed request, and end before its reply is worded. They take the libraries' word for the store and for tasks, and don't cover a panic or running out of memory or time. src/commands.stet has the claims on each request, and src/provenance.stet follows detections into the histories.
 
 That readings are only ever added along with a new image is also checked at run time, on every change.
 
 ## What's only tested
-The rest is only tested. That includes reading the catalog and the requests, checking tokens, that a valid request is accepted, the rows, order and counts in replies, cursors, scatter, which stars are listed as changed, timeouts and a session's quotas.
+The rest is only tested. That includes reading the catalog and the requests, checking tokens, that a valid request is accepted, the rows, order and counts in replies, cursors, scatter, which stars are listed as changed, whether a failed commit gets `ERR down` or `ERR unsure`, timeouts and a session's quotas.
 
 - src/nights.tests sends random requests from three connections, with power losses between them, and compares each reply with that of the plain model in src/model.tests.
 - src/privacy.tests plays a night with and without one student's uncommitted work, including refused commits, and compares every byte that the others are sent. It doesn't cover how long a reply takes, or a server that's short of memory.
 - src/main.tests commits through crashes, power losses and a bad disk, including with a retry and with two students at once.
 - src/limits.tests tries the protocol's limits from both sides.
+- src/pipelining.tests sends whole nights before reading any reply.
 - test/full_size.py runs the built server on a million stars and the largest sessions, and when it's short of memory.
+- test/short_of_memory.py sends it random requests while its memory is full. No test runs out of memory once a commit has begun to be written.
+- test/strangers.py fills it with connections that have no token, and test/wide_radius.py sends it the slowest uploads.
