@@ -1,5 +1,6 @@
 // Helpers for the tests that run the real main on a simulated network, disk and clock.
-import server/scenarios { write_bytes }
+import time
+import server/scenarios { checkpoint, move_clock, write_bytes }
 import ./main
 
 const sample_catalog: [u8] = embed "../sample/catalog.csv"
@@ -21,6 +22,12 @@ pub fn with_server(catalog: [u8] = sample_catalog, scenario: fn()) {
       scenario()
     },
   )
+}
+
+// The clock runs on from there, but a request that's sent next arrives at exactly this time.
+pub fn set_clock(to: Str) {
+  moment = time.parse(to) else panic("{to} isn't a time")
+  move_clock(moment - Moment.from_ms(checkpoint().at))
 }
 
 pub fn token(student: Str) -> Text { "{student}-0123456789abcdef" }
