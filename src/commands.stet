@@ -25,18 +25,21 @@ pub fn Client.new(student: Name) -> Client { Client { student } }
 
 // Calls `run`. Saving a commit takes much memory, and can't be done in `compute`. So a commit gets
 // its own task and a copy of the client, and running out of memory ends only that task.
-pub fn Client.reply_to(edit self, request: Request, catalog: Catalog) -> Text {
-  claim before Client.run(client, asked, _) { identical(client, old self) and asked == request }
+pub fn Client.reply_to(edit self, request: Request, now: Moment, catalog: Catalog) -> Text {
+  claim before Client.run(client, asked, at, _) {
+    identical(client, old self) and asked == request and at == now
+  }
+
   claim @student == old @student
   claim if fails { identical(self, old self) }
   claim if succeeds and request is :commit {
     Client.commit returned _ and @session.images.is_empty()
   }
 
-  if request is not :commit { return @run(request, catalog) }
+  if request is not :commit { return @run(request, now, catalog) }
   (reply, emptied) = tasks.isolated(count_frozen: false, () => {
     var draft = copy self
-    (draft.run(request, catalog), draft)
+    (draft.run(request, now, catalog), draft)
   }) catch tasks.StopReport(report) {
     if report.reason is :memory { fail not_confirmed(may_be_saved: report.had_side_effect) }
     fail listener.EndReason.stopped(report.reason)
@@ -48,7 +51,7 @@ pub fn Client.reply_to(edit self, request: Request, catalog: Catalog) -> Text {
 
 // Returns the reply. Keep the list of ports short, since any other could carry one client's
 // detections to the next.
-pub fn Client.run(edit self, request: Request, catalog: Catalog) -> Text
+pub fn Client.run(edit self, request: Request, now: Moment, catalog: Catalog) -> Text
     uses tasks, Log, Random, saved_state.Store {
   // **Privacy.** Clients share only the store, which nothing but a COMMIT writes to.
   claim never uses saved_state.Store except [Database.state, save]
@@ -66,6 +69,12 @@ pub fn Client.run(edit self, request: Request, catalog: Catalog) -> Text
     @session.images.last() is some(image)
       and image.is_fresh_from(upload, catalog)
       and @session.images == (old @session).images + [image]
+  }
+
+  // **Times.** No request brings in a time that's more than 10 minutes after the clock.
+  claim every image in @session.images {
+    any earlier in (old @session).images { earlier.taken == image.taken }
+      or image.taken - now <= 10m
   }
 
   // **Decisions.** A detection is decided only by a request that names it, and as that one says.

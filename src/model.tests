@@ -3,6 +3,7 @@
 //
 // Its sky is along the equator. A place is in thousandths of a degree from where right ascension
 // wraps around, so one step is 3.6 arcseconds. Magnitudes are in thousandths too.
+import time
 
 pub data Star { id: Text, place: Int, magnitude: Int, is_steady: Bool = true }
 
@@ -203,13 +204,23 @@ pub data Connection {
   last_cursor: Int = 0,
 }
 
-pub fn Connection.reply(edit self, request: Request, edit committed: List<Committed>) -> Text {
-  @run(request, edit committed) catch refusal { "ERR {refusal.text}" }
+pub fn Connection.reply(
+  edit self,
+  request: Request,
+  now: Moment,
+  edit committed: List<Committed>,
+) -> Text {
+  @run(request, now, edit committed) catch refusal { "ERR {refusal.text}" }
 }
 
-fn Connection.run(edit self, request: Request, edit committed: List<Committed>) -> Text {
+fn Connection.run(
+  edit self,
+  request: Request,
+  now: Moment,
+  edit committed: List<Committed>,
+) -> Text {
   match request {
-    :upload(image) => return @upload(image, committed)
+    :upload(image) => return @upload(image, now, committed)
     :images => return @open(@images.map(image => image.summary()))
     :list(name, listing) => return @open(@images[@find(name)].list(listing))
     :choose(name, number, id) => @decide(name, number, id)
@@ -229,8 +240,10 @@ fn Connection.find(self, name: Str) -> Int {
     else fail Refusal("missing this session has no image {name}")
 }
 
-fn Connection.upload(edit self, image: Image, committed: [Committed]) -> Text {
+fn Connection.upload(edit self, image: Image, now: Moment, committed: [Committed]) -> Text {
   check_is_new(@student, image, committed)
+  taken = time.parse(image.taken) else panic("the model is only sent valid times")
+  if taken.ms() - now.ms() > 600_000 { fail Refusal("bad that time is in the future") }
   if @images.any(other => other.name == image.name) {
     fail Refusal("exists this session already has an image {image.name}")
   }

@@ -1,8 +1,9 @@
 // Sends long runs of random requests to the real server and to the model, and compares the replies.
 import random { Rng }
+import time
 import server/scenarios { close, power_loss, start }
 import ./model { Committed, Connection, Detection, Image, Listing, Request, sky }
-import ./scenes { log_in, send, with_server }
+import ./scenes { log_in, send, set_clock, with_server }
 
 with scenarios
 
@@ -33,6 +34,12 @@ fn random_image(edit rng: Rng, minute: Int) -> Image {
   }
 }
 
+// The clock jumps both ways, so an image that was accepted or committed may later be in the future.
+fn random_clock(edit rng: Rng, minute: Int) -> Moment {
+  first_image = time.parse("2027-01-06T22:00:00Z") else panic("that's a time")
+  first_image + 1m * (minute % 60) + pick(edit rng, [1h, 1h, 0s, 0s, -8m, -8m - 1ms, -9m, -1h])
+}
+
 // This usually names an image or a cursor that the connection has.
 fn random_request(edit rng: Rng, connection: Connection, minute: Int) -> Request {
   image = rng.choice(connection.images) else random_image(edit rng, minute)
@@ -61,10 +68,12 @@ type Night {
   connections: List<Connection>,
   committed: List<Committed> = [],
   replies: List<Text> = [],
+  clock: Moment = Moment.epoch(),
 }
 
 fn Night.compare(edit self, who: Int, request: Request) {
-  expected = @connections[who].reply(request, edit @committed)
+  set_clock("{@clock}")
+  expected = @connections[who].reply(request, @clock, edit @committed)
   expect "{request.lines()} => {send(@connections[who].name, request.lines())}"
     == "{request.lines()} => {expected}"
   @replies.push(expected)
@@ -99,6 +108,7 @@ fn play_night(seed: u64, steps: Int) -> List<Text> {
     for _ in 0..steps {
       who = rng.below(night.connections.size)
       minute = night.committed.size / 6  // Otherwise every image would soon have been committed.
+      night.clock = random_clock(edit rng, minute)
       match rng.below(300) {
         0 => night.lose_power()
         1..=2 => night.reconnect(who)
@@ -124,7 +134,7 @@ test "the server gives the model's replies" (seed: u64) {
 test "the server gives the model's replies on a long night, which has each kind" {
   set_time_limit(120s)
   heard = play_night(1, 2_000).join("\n")
-  for code in ["missing", "exists", "taken", "uncalibrated", "committed", "limit"] {
+  for code in ["bad", "missing", "exists", "taken", "uncalibrated", "committed", "limit"] {
     expect heard.contains("ERR {code}")
   }
 

@@ -1,6 +1,6 @@
 // Helpers for the tests that run the real main on a simulated network, disk and clock.
 import time
-import server/scenarios { checkpoint, move_clock, write_bytes }
+import server/scenarios { checkpoint, main_host, move_clock, write_bytes }
 import ./main
 
 const sample_catalog: [u8] = embed "../sample/catalog.csv"
@@ -24,9 +24,10 @@ pub fn with_server(catalog: [u8] = sample_catalog, scenario: fn()) {
   )
 }
 
-// The clock runs on from there, but a request that's sent next arrives at exactly this time.
+// The clock stands still from then on, or it would gain a millisecond or two as a request arrives.
 pub fn set_clock(to: Str) {
   moment = time.parse(to) else panic("{to} isn't a time")
+  main_host().set_clock_speed(0)
   move_clock(moment - Moment.from_ms(checkpoint().at))
 }
 

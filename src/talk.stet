@@ -70,6 +70,7 @@ fn serve_student(edit connection: listener.Connection, student: Name, catalog: C
     if protocol.is_only(line, "QUIT") { return send_reply(edit connection, "BYE") }
     reply = client.reply_to(
       read_request(edit connection, line),
+      Clock.now(),  // This comes second, since an upload can take minutes to arrive.
       catalog,
     ) catch Rejection(rejection) {
       refusal(rejection)
