@@ -9,7 +9,6 @@
 - **Is it private that someone has a large session?** We say no. Sessions share the server's memory and time, so `ERR down` or a slow reply can show that others have uploaded a lot, though not who or what. Hiding that would mean setting memory aside for each student.
 - **Should each student have a share of memory?** We say no. One student's eight connections can hold over a gigabyte, and the largest histories take 0.5 GB each. On a small server that gets others' uploads and commits refused, and can close a connection in the middle of a large upload.
 - **May a student pick any match radius?** We say yes, from 0 to the whole sky. A small one can make a detection between two stars clear, and so a reference, with no choice made. A large one can match a distant star. The alternative is a range that the teacher sets.
-- **Can a wrong commit be taken back?** We say no. A mistyped time, even one in the future, stays in the histories for good, and committing the image again with the right time adds it twice. The alternatives are to refuse future times, or to let a student withdraw an image.
 
 ## Rules that must always hold
 1. A search finds the same stars as a full scan, even at the poles and where right ascension wraps around.
@@ -18,9 +17,13 @@
 4. Only clear matches to steady stars set my image's brightness offset, and a minority of bad ones can't drag it away from the rest.
 5. Nobody else sees my detections until I commit them.
 6. A commit adds all of my accepted readings or none, and never adds an image twice. Once it's confirmed, they're never lost or changed.
+7. No image enters my session with a time more than 10 minutes after the server's clock.
 
 ## Other rules
 - An image is known by its student, its time and its name together. So a name can be used again on another night, and the same exposure under a new name counts as a new image.
+- A commit can't be taken back. An image with a wrong time stays in the histories, and committing it again with the right time adds it twice.
+- An upload's time is compared with the clock as it is when the server reads its `END`. Any other `ERR bad`, `ERR committed`, and `ERR limit` for over 100,000 detections in that one upload come before the refusal of a future time. All other refusals come after it.
+- Only an upload's time is checked. An accepted image can be committed even if the clock is then set back, and saved readings are listed whatever their time.
 - The name of a star, an image or a student is 1 to 64 visible ASCII characters, and its case matters. A command's case doesn't, and blank lines after the login are ignored.
 - Right ascension is from 0 to 360, and a magnitude is from -50 to 50. Input is rounded to 9 places for degrees and 3 for arcseconds and magnitudes. Times are RFC 3339, and are cut to milliseconds.
 - A cone includes its edge, with about a microarcsecond to spare. Stars that show the same separation are listed by id.

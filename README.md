@@ -58,6 +58,8 @@ A request is a line of words. The reply is `OK …` or `ERR code explanation`, a
 | `CLOSE cursor` | Closes a cursor early. |
 | `QUIT` | Closes the connection. **What isn't committed is lost whenever a connection ends.** |
 
+An upload whose time is more than 10 minutes after the server's clock gets `ERR bad that time is in the future`. Any past time is accepted, so **a wrong time in the past can't be caught.** Check it before you commit, since a commit can't be taken back.
+
 A detection's row is `number ra dec calibrated-magnitude`, and then `id catalog-magnitude separation` for its star, or for each candidate if it has no star.
 
 A match is *clear* if the detection has just one star within the radius, and no other detection in the image has that star within it. Any other detection with a star nearby is *ambiguous*. The *references* are the clear matches to steady stars, and the image's *offset* is the median of what has to be added to their readings to get the catalog's magnitudes. *Scatter* is their median distance from that. An image with fewer than three references shows `-` for its magnitudes, and has to be discarded before a commit.
@@ -73,6 +75,7 @@ The numbers are those of the rules in NOTES.md.
 4. **Offsets.** Each clear match to a steady star has exactly one vote unless it's rejected, and nothing else has any. The offset is a median of the votes, so if most of them agree to within a range, it's in that range.
 5. **Privacy.** No request but `COMMIT` writes to the store. The compiler checks that a request uses no other shared state, no file and no connection. An upload does ask how full memory is. That the replies don't otherwise depend on another connection's uncommitted work is only tested.
 6. **Commits.** `COMMIT` passes all of the session's images and no others to one change of the store, under the name that the login's token check gave. It's confirmed, and the session is emptied, exactly when the store confirms that change. The histories refuse it exactly when an image would be added twice, or the student's count of readings would go over the quota. No change alters or removes an earlier reading. That the store saves a change whole or not at all, and keeps it through a crash, is only tested.
+7. **Times.** No request brings a time into a session that's more than 10 minutes after the clock reading that it's given. That this is the server's clock once `END` has arrived, and that every other time is accepted, is only tested.
 
 It's also proved that a refused request leaves the session and the cursors as they were, and that the store confirmed no change for it. After `ERR unsure`, the store may have saved one all the same.
 
@@ -83,10 +86,11 @@ That readings are only ever added along with a new image is also checked at run 
 ## What's only tested
 The rest is only tested. That includes reading the catalog and the requests, checking tokens, that a valid request is accepted, the rows, order and counts in replies, cursors, scatter, which stars are listed as changed, whether a failed commit gets `ERR down` or `ERR unsure`, timeouts and a session's quotas.
 
-- src/nights.tests sends random requests from three connections, with power losses between them, and compares each reply with that of the plain model in src/model.tests.
+- src/nights.tests sends random requests from three connections, with power losses and jumps of the clock between them, and compares each reply with that of the plain model in src/model.tests.
 - src/privacy.tests plays a night with and without one student's uncommitted work, including refused commits, and compares every byte that the others are sent. It doesn't cover how long a reply takes, or a server that's short of memory.
 - src/main.tests commits through crashes, power losses and a bad disk, including with a retry and with two students at once.
 - src/limits.tests tries the protocol's limits from both sides.
+- src/future.tests tries times on both sides of the 10 minutes, and a clock that's set back.
 - src/pipelining.tests sends whole nights before reading any reply.
 - test/full_size.py runs the built server on a million stars and the largest sessions, and when it's short of memory.
 - test/short_of_memory.py sends it random requests while its memory is full. No test runs out of memory once a commit has begun to be written.

@@ -111,6 +111,7 @@ pub fn Client.run(edit self, request: Request, now: Moment, catalog: Catalog) ->
     }
     :upload(upload) => {
       database.state().check_not_committed(@student, upload.taken, upload.name)
+      upload.check_not_in_future(now)
       prepared = compute(() => @session.prepare(upload, catalog))
 
       // If sessions grew much past this point, the store would refuse every commit.

@@ -1,7 +1,10 @@
 // Tries each limit in NOTES.md from both sides. The numbers are written out, so that a change to
 // one of the code's constants is noticed.
+import clock { FakeClock }
+import time
 import server/scenarios { wait, write_bytes, write_bytes_until }
-import ./scenes { detections, dusk, rows_of, send, token, upload, with_server }
+import ./main
+import ./scenes { detections, dusk, rows_of, send, token, upload, with_program, with_server }
 
 with scenarios
 
@@ -94,13 +97,21 @@ test "a history is in order of time, from the first year to the last" {
     "1970-01-01T00:00:00.000Z",
     "9999-12-31T23:59:59.999Z",
   ]
-  with_server(() => {
-    for i in [2, 3, 0, 1] {
-      expect upload("ann", "m1", times[i].replace("Z", "9Z")).starts_with("OK")
-      expect send("ann", "COMMIT").starts_with("OK")
-      expect upload("ann", "m1", times[i].replace("Z", "+00:00")).starts_with("ERR committed")
-    }
 
-    expect rows_of("bo", "HISTORY mira") == times.map(time => "{time} 11.500 ann m1 matched")
-  })
+  // The simulated disk's dates overflow if a scene's own clock is moved this far.
+  latest = time.parse(times[3]) else panic("that's a time")
+  with_program(
+    () => {
+      with Clock = FakeClock { ms: latest.ms() } { main.main() }
+    },
+    () => {
+      for i in [2, 3, 0, 1] {
+        expect upload("ann", "m1", times[i].replace("Z", "9Z")).starts_with("OK")
+        expect send("ann", "COMMIT").starts_with("OK")
+        expect upload("ann", "m1", times[i].replace("Z", "+00:00")).starts_with("ERR committed")
+      }
+
+      expect rows_of("bo", "HISTORY mira") == times.map(taken => "{taken} 11.500 ann m1 matched")
+    },
+  )
 }

@@ -7,8 +7,17 @@ const sample_catalog: [u8] = embed "../sample/catalog.csv"
 
 // Starts the server, with Ann and Bo each logged in on a connection that has their name.
 pub fn with_server(catalog: [u8] = sample_catalog, scenario: fn()) {
+  with_program(main.main, catalog, scenario)
+}
+
+// The same, for a test that has to wrap main.
+pub fn with_program(
+  program: concurrent fn() -> u8,
+  catalog: [u8] = sample_catalog,
+  scenario: fn(),
+) {
   scenarios.run(
-    main.main,
+    program,
     settings: [
       "TOKENS=ann:{token("ann")},bo:{token("bo")}",
       "--listen",

@@ -11,7 +11,14 @@ const max_images = 1_000
 pub const max_detections = 100_000
 const max_candidates = 500_000
 
+// A camera's clock can run fast.
+const max_time_ahead = 10m
+
 pub data Upload { name: Name, taken: Moment, radius: Radius, detections: List<Detection> }
+
+pub fn Upload.check_not_in_future(self, now: Moment) {
+  if @taken - now > max_time_ahead { fail Rejection(:bad, "that time is in the future") }
+}
 
 pub data Image { name: Name, taken: Moment, matches: Matches }
 

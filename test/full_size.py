@@ -3,10 +3,12 @@
 import math
 import random
 from concurrent.futures import ThreadPoolExecutor
+from datetime import datetime, timedelta, timezone
 
 from harness import FIELD_COUNT, STUDENTS, TAKEN, Client, launch, make_field, running, timed, upload, write_catalog
 
 STAR_COUNT = 1_000_000
+IN_THE_FUTURE = "ERR bad that time is in the future"
 
 
 def make_stars():
@@ -37,6 +39,19 @@ def check_searches(client, stars):
         assert len(found) > 100 and sorted(found) == sorted(full_scan(stars, ra, dec, degrees))
     with timed("search and fetch the whole sky"):
         assert len(client.rows("CONE 0 0 648000")) == STAR_COUNT
+
+
+def minutes_ahead(minutes):
+    return (datetime.now(timezone.utc) + timedelta(minutes=minutes)).isoformat()
+
+
+def check_future_times(client, field):
+    """The only quota that comes before this refusal is the one on the upload's own size."""
+    assert client.send(upload("over", field + field[:1], taken=minutes_ahead(15))).startswith("ERR limit")
+    assert client.send(upload("wide", field, radius=648000, taken=minutes_ahead(15))) == IN_THE_FUTURE
+    assert client.fields(upload("full", field, taken=minutes_ahead(9)))["matched"] == str(FIELD_COUNT)
+    assert client.send(upload("extra", field[:1], taken=minutes_ahead(15))) == IN_THE_FUTURE
+    assert client.send("DISCARD full") == "OK"
 
 
 def check_largest_image(client, field):
@@ -95,6 +110,7 @@ def main():
     with running("sky.csv"):
         assert launch("field.csv", port=0).wait(30) == 3  # The data is in use.
         check_searches(Client("ann"), stars)
+        check_future_times(Client("ann"), field)
         check_largest_image(Client("ann"), field)
         with timed("three students each commit the most images"), ThreadPoolExecutor() as pool:
             list(pool.map(lambda student: commit_most_images(student, field), STUDENTS[1:]))

@@ -81,6 +81,6 @@ class Client:
                 return rows
 
 
-def upload(image, places, radius=2):
+def upload(image, places, radius=2, taken=TAKEN):
     lines = "".join(f"{ra} {dec} 10.5\n" for ra, dec in places)
-    return f"UPLOAD {image} {TAKEN} {radius}\n{lines}END"
+    return f"UPLOAD {image} {taken} {radius}\n{lines}END"
