@@ -1,7 +1,8 @@
 // These tests run the real main on a simulated network, disk and clock.
 import tasks
 import server/scenarios {
-  checkpoint, power_loss, send_sigterm, set_disk_fault, start, wait, write_bytes,
+  checkpoint, power_loss, run_command, send_sigterm, set_disk_fault, start, wait, write_bytes,
+  write_file,
 }
 import ./scenes { detections, dusk, log_in, rows_of, send, token, upload, with_server }
 
@@ -54,6 +55,23 @@ test "a star is looked up by its id" {
     expect send("ann", "STAR vega") == "ERR missing the catalog has no star vega"
     expect send("ann", "STAR") == "ERR bad usage: STAR STAR_ID"
     expect send("ann", "STARE") == "ERR unknown there's no such command"
+  })
+}
+
+test "a catalog may have spaces around its values and column names" {
+  with_server(catalog: "id, ra, dec, mag, steady\na, 1, 2, 3, yes\nb ,4 ,5 ,6 ,no \n", () => {
+    expect send("ann", "STAR a") == "OK a 1 2 3.000 steady"
+    expect send("ann", "STAR b") == "OK b 4 5 6.000 other"
+  })
+}
+
+test "a steady that's empty or means nothing stops the server from starting" {
+  steady = each(" maybe", " ", "", "y es")
+  with_server(() => {
+    write_file("bad.csv", "id,ra,dec,mag,steady\na,1,2,3,{steady}\n")
+    result = run_command("--listen 127.0.0.1:8091 --catalog bad.csv --data other")
+    expect result.exit_code == 2
+    expect result.stderr.contains("for the star 'a', steady must be yes or no")
   })
 }
 
