@@ -21,8 +21,84 @@ test "one bad row refuses the whole catalog" {
     "b,1,1,99,yes",
     "b,1,1,1,maybe",
     "b,1,1",
+    "b,1,1,1,yes,",
+    ",,",
   )
   expect Catalog.from_csv("{header}a,0,0,0,no\n{row}\n") fails InvalidCatalog { .. }
+}
+
+test "a heading has to name each column, and repeat none" {
+  heading = each(
+    "",
+    "id,ra,dec,mag",
+    "id,r a,dec,mag,steady",
+    "id,ra,dec,mag,steady,mag",
+    "id,ra,dec, mag,steady,mag ",
+    "id,ra,dec,mag,steady,note,note",
+  )
+  expect Catalog.from_csv("{heading}\n") fails InvalidCatalog { .. }
+}
+
+test "a row that has only a note isn't blank" {
+  expect Catalog.from_csv("note,{header}x,,,,,\n") fails InvalidCatalog { .. }
+}
+
+fn stars_in(file: Str) -> List<Text> {
+  Catalog.from_csv(file).by_id
+    .map((id, star) => "{id} {star.position} {star.magnitude} {star.is_steady}")
+}
+
+test "of two column names that differ only in spaces, the one without them is read" {
+  expect stars_in("id,ra,dec,mag,steady, mag\na,1,2,3,no,4\n") == ["a 1 2 3.000 false"]
+  expect stars_in("id,ra,dec, mag,steady,mag\na,1,2,3,no,4\n") == ["a 1 2 4.000 false"]
+  expect stars_in("id,ra,dec,mag,steady, note,note \na,1,2,3,no,x,y\n") == ["a 1 2 3.000 false"]
+}
+
+// Returns a catalog with quotes, spare columns and blank rows, and the stars that it lists. Each
+// side of an unquoted cell gets one of the `margins`.
+fn random_catalog(seed: u64, margins: [Str]) -> (Text, List<Text>) {
+  var rng = random.new(seed), listed = List<Text>()
+  var rows: List<List<Text>> = [["id", "ra", "dec", "mag", "steady", "a note", "", ""]]
+  for i in 0..rng.below(6) {
+    spellings = ["yes", "no", "TRUE", "False", "Y", "n", "t", "F", "on", "off", "1", "0"]
+    spelling = rng.below(spellings.size)
+    (ra, dec, mag) = (rng.below(361), rng.below(181) - 90, rng.below(101) - 50)
+    rows.push(["s{i}", "{ra}", "{dec}", "{mag}", spellings[spelling], "x y", "", "z"])
+    listed.push("s{i} {ra} {dec} {mag}.000 {spelling % 2 == 0}")
+    if rng.below(4) == 0 { rows.push(["", "", "", "", "", "", "", ""]) }
+  }
+
+  var columns = List.filled_by(5 + rng.below(4), i => i)
+  rng.shuffle(edit columns)
+  var file: Text = ["", "\u{feff}"][rng.below(2)]
+  line_end = ["\n", "\r\n"][rng.below(2)]
+  for row in rows {
+    if rng.below(4) == 0 { file.add(pad("", margins, edit rng) + line_end) }
+    cells = columns.map(i => if rng.below(5) == 0 {
+      "\"{row[i]}\""
+    } else {
+      pad(row[i], margins, edit rng)
+    })
+
+    file.add(cells.join(",") + line_end)
+  }
+
+  (file, listed)
+}
+
+fn pad(cell: Str, margins: [Str], edit rng: random.Rng) -> Text {
+  before = margins[rng.below(margins.size)]
+  "{before}{cell}{margins[rng.below(margins.size)]}"
+}
+
+test "a catalog gives the stars that it lists" (seed: u64) {
+  (file, listed) = random_catalog(seed, [""])
+  expect stars_in(file) == listed
+}
+
+test "spaces around unquoted values and column names never change the stars" (seed: u64) {
+  (file, listed) = random_catalog(seed, ["", " ", "   ", "\t"])
+  expect stars_in(file) == listed
 }
 
 // ## Searches
