@@ -1,6 +1,7 @@
 # Notes
 
 ## Open questions about the spec
+- **Should a heading load if two of its names differ only in spaces, as in `mag, mag`?** Such catalogs have to keep their stars, but by rule 8 that's `mag,mag`, which is refused. We let them load, and read the column whose name has no spaces. If both have spaces and it's a column that we need, the server stops. This is the one exception to rule 8. The alternative is to refuse them all.
 - **May a chosen match help to calibrate?** "Never used for calibration or committed without a student's choice" can be read both ways. We took the stricter one: a choice lets an ambiguous detection be committed, but it never becomes a reference.
 - **What is ambiguous?** We say a detection with several stars within the match radius, or one whose only star is also within the radius of another detection in that image. Being much the nearest doesn't settle it.
 - **Does a session outlive its connection?** We say no. Like a database transaction, it's dropped if the connection ends before a commit.
@@ -18,6 +19,7 @@
 5. Nobody else sees my detections until I commit them.
 6. A commit adds all of my accepted readings or none, and never adds an image twice. Once it's confirmed, they're never lost or changed.
 7. No image enters my session with a time more than 10 minutes after the server's clock.
+8. Spaces around a catalog's unquoted values and column names never change its stars.
 
 ## Other rules
 - An image is known by its student, its time and its name together. So a name can be used again on another night, and the same exposure under a new name counts as a new image.
@@ -31,6 +33,8 @@
 - Rejecting a detection doesn't make its rival's match clear. The rival still has to be chosen.
 - A clear match is marked `matched` even if it was chosen, as when it's brought back after a rejection.
 - One bad line refuses a whole upload. One bad row or repeated id in the catalog stops the server from starting, with exit code 2.
+- In the catalog, tabs count as spaces, and those just inside a pair of quotes are ignored too. A space outside the quotes stops the server. Blank rows and spare columns are skipped.
+- `steady` may also be true or false, t or f, y or n, on or off, or 1 or 0, in either case. If it's empty or anything else, the row is bad, and the message names the star and asks for yes or no.
 - A cursor gives the rows that there were when it was opened.
 - A star keeps its history if a later catalog leaves it out.
 - A refused request changes nothing. `ERR unsure` isn't a refusal, since that commit may have been saved. A failed login or a line of over 1,024 bytes also closes the connection.

@@ -32,7 +32,7 @@ The replies are:
     BYE
 
 - `TOKENS` has a `name:token` pair for each student, separated by commas. The connection isn't encrypted, so use a trusted network or a tunnel.
-- The catalog is a CSV file with the columns `id`, `ra`, `dec`, `mag` and `steady` (yes or no). A million stars load in about a second, and take 300 MB.
+- The catalog is a CSV file with the columns `id`, `ra`, `dec`, `mag` and `steady` (yes or no). Spaces around an unquoted value or column name are ignored. A million stars load in about a second, and take 300 MB.
 - `--data` is the folder for the histories, which are also held in memory.
 
 ## The protocol
@@ -90,6 +90,7 @@ The rest is only tested. That includes reading the catalog and the requests, che
 - src/privacy.tests plays a night with and without one student's uncommitted work, including refused commits, and compares every byte that the others are sent. It doesn't cover how long a reply takes, or a server that's short of memory.
 - src/main.tests commits through crashes, power losses and a bad disk, including with a retry and with two students at once.
 - src/limits.tests tries the protocol's limits from both sides.
+- src/catalog.tests reads random catalogs, with and without spaces around their cells (rule 8).
 - src/future.tests tries times on both sides of the 10 minutes, and a clock that's set back.
 - src/pipelining.tests sends whole nights before reading any reply.
 - test/full_size.py runs the built server on a million stars and the largest sessions, and when it's short of memory.

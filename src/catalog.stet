@@ -33,21 +33,87 @@ pub fn Catalog.search(self, cone: Cone) -> List<Frozen<Star>> {
 
 // ## The catalog file
 
-data Row is csv.Csv { id: Text, ra: Text, dec: Text, mag: Text, steady: Bool }
-
 pub fn Catalog.from_csv(text: Str) -> Catalog fails InvalidCatalog {
-  rows = csv.decode<Row>(text, ',') catch e { fail InvalidCatalog { problem: "{e}" } }
-  Catalog(rows.map(row => Frozen.of(row.star())))
+  listed = read_stars(text) catch csv.ParseError(e) { fail InvalidCatalog { problem: "{e}" } }
+  Catalog(listed)
+}
+
+// `csv.decode` can trim cells too, but it then refuses a blank row that has spaces, and a spare
+// column named " mag" beside "mag".
+fn read_stars(text: Str) -> List<Frozen<Star>> {
+  var reader = csv.reader(text, ','), listed = List<Frozen<Star>>()
+  columns = read_heading(edit reader)
+  while read_row(edit reader) {
+    if reader.row.size != columns.count {
+      fail csv.ParseError { line: reader.line, kind: :wrong_cell_count }
+    }
+
+    if reader.row.all(cell => cell.is_blank()) { continue }  // A spreadsheet saves such rows.
+    listed.push(Frozen.of(columns.row(reader.row).star()))
+  }
+
+  listed
+}
+
+// Like `reader.next()`, but it also skips lines that have only spaces.
+fn read_row(edit reader: csv.Reader) -> Bool {
+  while reader.next() {
+    if not (reader.row is [cell] and cell.is_blank()) { return true }
+  }
+
+  false
+}
+
+// How many cells a row has, and where each value is among them.
+data Columns { count: Size, id: Size, ra: Size, dec: Size, mag: Size, steady: Size }
+
+fn read_heading(edit reader: csv.Reader) -> Columns {
+  names: List<Text> = if read_row(edit reader) { reader.row } else { [] }
+  named = names.filter(name => not name.is_blank())
+  if Set.of(named).size < named.size {
+    fail csv.ParseError { line: reader.line, kind: :duplicate_column }
+  }
+
+  Columns {
+    count: names.size,
+    id: find_column(names, "id"),
+    ra: find_column(names, "ra"),
+    dec: find_column(names, "dec"),
+    mag: find_column(names, "mag"),
+    steady: find_column(names, "steady"),
+  }
+}
+
+// A name that's written without spaces wins, and any others like it are spare columns.
+fn find_column(names: [Text], wanted: Str) -> Size {
+  if names.find_where(name => name == wanted) is some(exact) { return exact }
+  if names.count(name => name.trim() == wanted) > 1 {
+    fail InvalidCatalog { problem: "{wanted}: two columns have this name" }
+  }
+
+  names.find_where(name => name.trim() == wanted)
+    else fail InvalidCatalog { problem: "{wanted}: there's no column with this name" }
+}
+
+data Row { id: Str, ra: Str, dec: Str, mag: Str, steady: Str }
+
+fn Columns.row(self, cells: [Text]) -> Row {
+  Row {
+    id: cells[@id].trim(),
+    ra: cells[@ra].trim(),
+    dec: cells[@dec].trim(),
+    mag: cells[@mag].trim(),
+    steady: cells[@steady].trim(),
+  }
 }
 
 fn Row.star(self) -> Star {
   Star {
-    id: Name.of(@id.trim())
-      else fail @invalid("id must be 1 to 64 ASCII characters, and no spaces"),
-    position: Position.read(@ra.trim(), @dec.trim())
+    id: Name.of(@id) else fail @invalid("id must be 1 to 64 ASCII characters, and no spaces"),
+    position: Position.read(@ra, @dec)
       else fail @invalid("ra must be from 0 to 360, and dec from -90 to 90"),
-    magnitude: stars.read_magnitude(@mag.trim()) else fail @invalid("mag must be from -50 to 50"),
-    is_steady: @steady,
+    magnitude: stars.read_magnitude(@mag) else fail @invalid("mag must be from -50 to 50"),
+    is_steady: @steady.to_bool() else fail @invalid("steady must be yes or no"),
   }
 }
 
