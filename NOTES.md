@@ -2,14 +2,6 @@
 
 ## Open questions about the spec
 - **Should a heading load if two of its names differ only in spaces, as in `mag, mag`?** Such catalogs have to keep their stars, but by rule 8 that's `mag,mag`, which is refused. We let them load, and read the column whose name has no spaces. If both have spaces and it's a column that we need, the server stops. This is the one exception to rule 8. The alternative is to refuse them all.
-- **May a chosen match help to calibrate?** "Never used for calibration or committed without a student's choice" can be read both ways. We took the stricter one: a choice lets an ambiguous detection be committed, but it never becomes a reference.
-- **What is ambiguous?** We say a detection with several stars within the match radius, or one whose only star is also within the radius of another detection in that image. Being much the nearest doesn't settle it.
-- **Does a session outlive its connection?** We say no. Like a database transaction, it's dropped if the connection ends before a commit.
-- **Should undecided detections hold up a commit?** We say no. They're left out and counted in the reply, and can't be added to that image later.
-- **Changed since when?** We compare with the catalog's magnitude, and not with the class's history. There's one brightness scale, with no filters or colors.
-- **Is it private that someone has a large session?** We say no. Sessions share the server's memory and time, so `ERR down` or a slow reply can show that others have uploaded a lot, though not who or what. Hiding that would mean setting memory aside for each student.
-- **Should each student have a share of memory?** We say no. One student's eight connections can hold over a gigabyte, and the largest histories take 0.5 GB each. On a small server that gets others' uploads and commits refused, and can close a connection in the middle of a large upload.
-- **May a student pick any match radius?** We say yes, from 0 to the whole sky. A small one can make a detection between two stars clear, and so a reference, with no choice made. A large one can match a distant star. The alternative is a range that the teacher sets.
 
 ## Rules that must always hold
 1. A search finds the same stars as a full scan, even at the poles and where right ascension wraps around.
@@ -22,6 +14,12 @@
 8. Spaces around a catalog's unquoted values and column names never change its stars.
 
 ## Other rules
+- A detection is ambiguous if it has several stars within the match radius, or if its only star is also within the radius of another detection in that image. Being much the nearest doesn't settle it.
+- A choice lets an ambiguous detection be committed, but it never becomes a reference.
+- A student may pick any match radius, from 0 to the whole sky. A small one can make a detection between two stars clear, and so a reference, with no choice made. A large one can match a distant star.
+- A star has changed if it differs from the catalog's magnitude, whatever the class's history says. There's one brightness scale, with no filters or colors.
+- A session ends with its connection, and what isn't committed is dropped.
+- Undecided detections don't hold up a commit. They're left out and counted in the reply, and can't be added to that image later.
 - An image is known by its student, its time and its name together. So a name can be used again on another night, and the same exposure under a new name counts as a new image.
 - A commit can't be taken back. An image with a wrong time stays in the histories, and committing it again with the right time adds it twice.
 - An upload's time is compared with the clock as it is when the server reads its `END`. Any other `ERR bad`, `ERR committed`, and `ERR limit` for over 100,000 detections in that one upload come before the refusal of a future time. All other refusals come after it.
@@ -41,4 +39,6 @@
 - A connection is closed after a minute of silence before its login, or an hour after. A request has five minutes to arrive.
 - A student can send 16 MiB of requests before reading a reply. A connection is closed if a reply can't be sent for a minute.
 - A session holds 1,000 images, 100,000 detections and 500,000 candidates. A connection has 8 cursors, and a page has up to 10,000 rows. A student has 8 connections, and can commit 2,000,000 readings in all. A request gets 30 seconds of processor time.
+- Students have no share of memory. One student's eight connections can hold over a gigabyte, and the largest histories take 0.5 GB each. On a small server that gets others' uploads and commits refused.
+- It isn't private that someone has a large session. `ERR down` or a slow reply can show that others have uploaded a lot, though not who or what.
 - If memory runs short while a request is being worked out, it gets `ERR down` and the session is kept. A commit that had begun to be written gets `ERR unsure` instead. Uploads are refused once memory is 70% full. Near that point, reading a large upload or fetching a large page may close the connection.

@@ -64,6 +64,8 @@ A detection's row is `number ra dec calibrated-magnitude`, and then `id catalog-
 
 A match is *clear* if the detection has just one star within the radius, and no other detection in the image has that star within it. Any other detection with a star nearby is *ambiguous*. The *references* are the clear matches to steady stars, and the image's *offset* is the median of what has to be added to their readings to get the catalog's magnitudes. *Scatter* is their median distance from that. An image with fewer than three references shows `-` for its magnitudes, and has to be discarded before a commit.
 
+You may pick any match radius. But **one that's smaller than the error in your positions can match a detection to the wrong star of a close pair,** with no choice asked.
+
 If a `COMMIT` gets `ERR unsure` or no reply, it's safe to send it again, or to upload again. An image that was saved gets `ERR committed`.
 
 ## What's proved
