@@ -77,7 +77,7 @@ The numbers are those of the rules in NOTES.md.
 4. **Offsets.** Each clear match to a steady star has exactly one vote unless it's rejected, and nothing else has any. The offset is a median of the votes, so if most of them agree to within a range, it's in that range.
 5. **Privacy.** No request but `COMMIT` writes to the store. The compiler checks that a request uses no other shared state, no file and no connection. An upload does ask how full memory is. That the replies don't otherwise depend on another connection's uncommitted work is only tested.
 6. **Commits.** `COMMIT` passes all of the session's images and no others to one change of the store, under the name that the login's token check gave. It's confirmed, and the session is emptied, exactly when the store confirms that change. The histories refuse it exactly when an image would be added twice, or the student's count of readings would go over the quota. No change alters or removes an earlier reading. That the store saves a change whole or not at all, and keeps it through a crash, is only tested.
-7. **Times.** No request brings a time into a session that's more than 10 minutes after the clock reading that it's given. That this is the server's clock once `END` has arrived, and that every other time is accepted, is only tested.
+7. **Times.** No image enters a session with a time more than 10 minutes after the clock reading that its request is given. That this is the server's clock once `END` has arrived, and that every other time is accepted, is only tested.
 
 It's also proved that a refused request leaves the session and the cursors as they were, and that the store confirmed no change for it. After `ERR unsure`, the store may have saved one all the same.
 

@@ -71,10 +71,11 @@ pub fn Client.run(edit self, request: Request, now: Moment, catalog: Catalog) ->
       and @session.images == (old @session).images + [image]
   }
 
-  // **Times.** No request brings in a time that's more than 10 minutes after the clock.
+  // **Times.** No request adds an image whose time is more than 10 minutes after the clock.
   claim every image in @session.images {
-    any earlier in (old @session).images { earlier.taken == image.taken }
-      or image.taken - now <= 10m
+    any earlier in (old @session).images {
+      earlier.name == image.name and earlier.taken == image.taken
+    } or image.taken - now <= 10m
   }
 
   // **Decisions.** A detection is decided only by a request that names it, and as that one says.
