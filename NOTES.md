@@ -1,17 +1,20 @@
 # Notes
 
 ## Open questions about the spec
-- **Should a heading load if two of its names differ only in spaces, as in `mag, mag`?** Such catalogs have to keep their stars, but by rule 8 that's `mag,mag`, which is refused. We let them load, and read the column whose name has no spaces. If both have spaces and it's a column that we need, the server stops. This is the one exception to rule 8. The alternative is to refuse them all.
+None.
 
 ## Rules that must always hold
 1. A search finds the same stars as a full scan, even at the poles and where right ascension wraps around.
 2. Within one image, no star receives two detections.
-3. An ambiguous detection is never committed unless I chose its star.
+3. An ambiguous detection is never committed unless I chose its star, by `CHOOSE` or `CHOOSEALL`.
 4. Only clear matches to steady stars set my image's brightness offset, and a minority of bad ones can't drag it away from the rest.
 5. Nobody else sees my detections until I commit them.
 6. A commit adds all of my accepted readings or none, and never adds an image twice. Once it's confirmed, they're never lost or changed.
 7. No image enters my session with a time more than 10 minutes after the server's clock.
-8. Spaces around a catalog's unquoted values and column names never change its stars.
+8. Spaces around a catalog's unquoted values and column names never change its stars. The one exception is a heading with two names that differ only in spaces: `mag, mag` loads, though `mag,mag` doesn't. The column whose name has no spaces is the one that's read. If both have spaces and it's a column that we need, the server stops.
+9. `CHOOSEALL` decides only a detection that's its image's sole contender. It never overrides a clear match, a choice or a rejection, and never moves an offset.
+10. A star's curve shows exactly the readings, with the same magnitudes, that a successful commit at that moment would add to its history.
+11. `REJECTALL` and `RESET` change only detections that have the named star as a candidate.
 
 ## Other rules
 - A detection is ambiguous if it has several stars within the match radius, or if its only star is also within the radius of another detection in that image. Being much the nearest doesn't settle it.
@@ -30,15 +33,18 @@
 - With an even number of references, the offset is halfway between the middle two, rounded down.
 - Rejecting a detection doesn't make its rival's match clear. The rival still has to be chosen.
 - A clear match is marked `matched` even if it was chosen, as when it's brought back after a rejection.
+- A rejected detection isn't a contender, so `CHOOSEALL` can give its star to the one rival that's left, even after `REJECTALL`.
+- `CHOOSEALL`'s radius has the same range and rounding as a match radius. One that's wider than an upload's adds no candidates.
 - One bad line refuses a whole upload. One bad row or repeated id in the catalog stops the server from starting, with exit code 2.
 - In the catalog, tabs count as spaces, and those just inside a pair of quotes are ignored too. A space outside the quotes stops the server. Blank rows and spare columns are skipped.
 - `steady` may also be true or false, t or f, y or n, on or off, or 1 or 0, in either case. If it's empty or anything else, the row is bad, and the message names the star and asks for yes or no.
 - A cursor gives the rows that there were when it was opened.
-- A star keeps its history if a later catalog leaves it out.
+- A star keeps its history if a later catalog leaves it out, but only `HISTORY` can then name it.
 - A refused request changes nothing. `ERR unsure` isn't a refusal, since that commit may have been saved. A failed login or a line of over 1,024 bytes also closes the connection.
 - A connection is closed after a minute of silence before its login, or an hour after. A request has five minutes to arrive.
 - A student can send 16 MiB of requests before reading a reply. A connection is closed if a reply can't be sent for a minute.
 - A session holds 1,000 images, 100,000 detections and 500,000 candidates. A connection has 8 cursors, and a page has up to 10,000 rows. A student has 8 connections, and can commit 2,000,000 readings in all. A request gets 30 seconds of processor time.
+- On the largest session, none of `CURVE`, `VARYING`, `CHOOSEALL`, `REJECTALL` and `RESET` takes longer than uploading it did.
 - Students have no share of memory. One student's eight connections can hold over a gigabyte, and the largest histories take 0.5 GB each. On a small server that gets others' uploads and commits refused.
 - It isn't private that someone has a large session. `ERR down` or a slow reply can show that others have uploaded a lot, though not who or what.
 - If memory runs short while a request is being worked out, it gets `ERR down` and the session is kept. A commit that had begun to be written gets `ERR unsure` instead. Uploads are refused once memory is 70% full. Near that point, reading a large upload or fetching a large page may close the connection.
