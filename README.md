@@ -51,6 +51,7 @@ A request is a line of words. The reply is `OK …` or `ERR code explanation`, a
 | `CHANGED image [threshold]` | The same, for matches that differ from the catalog by at least that many magnitudes (0.2 by default). |
 | `CHOOSE image detection star` | Gives a detection one of its candidates, unless another detection has it. |
 | `REJECT image detection` | Leaves a detection out of the calibration and the commit. `CHOOSE` brings it back. |
+| `CURVE star` | Opens a cursor of the star's readings in this session, as `time magnitude image detection matched` (or `chosen`). |
 | `DISCARD image` | Removes an image from the session. |
 | `COMMIT` | Adds the accepted readings of all the session's images to the histories, and empties the session. Undecided detections are left out for good. |
 | `HISTORY star` | Opens a cursor of `time magnitude student image matched` (or `chosen`), oldest first. |

@@ -8,6 +8,7 @@ import server/rules
 import server/saved_state { Database }
 import ./catalog { Catalog }
 import ./cursors { Cursors, Source }
+import ./curves
 import ./history { History }
 import ./listings
 import ./protocol { Request }
@@ -127,6 +128,11 @@ pub fn Client.run(edit self, request: Request, now: Moment, catalog: Catalog) ->
       @open_cursor(:written(compute(() => @session.images.map(image => rows.summary(image)))))
     :list(name, listing) =>
       @open_cursor(:written(compute(() => listings.list(@session.image(name), listing))))
+    :curve(id) => {
+      check_in_catalog(id, catalog)
+      lines = compute(() => curves.curve(@session, id).map(point => rows.point(point)))
+      @open_cursor(:written(lines))
+    }
     :choose(name, number, id) => {
       @session.matches_to_edit(name).choose(number - 1, id)
       "OK"
@@ -180,6 +186,10 @@ fn compute<T: Copy + Owned>(work: pure fn() -> T fails Rejection) -> Frozen<T> {
 fn short_of_memory() -> Rejection { Rejection(:down, "the server is short of memory") }
 
 fn no_such_star(id: Name) -> Rejection { Rejection(:missing, "the catalog has no star {id}") }
+
+fn check_in_catalog(id: Name, catalog: Catalog) {
+  if catalog.star(id) is none { fail no_such_star(id) }
+}
 
 // The session is emptied only once its readings are on disk.
 fn Client.commit(edit self) -> Text {

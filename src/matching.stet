@@ -91,6 +91,9 @@ pub spec fn Matches.are_fresh_from(
 
 pub fn Matches.count(self, status: Status) -> Size { @all.count(each => each.status() == status) }
 
+// Finds the detection that has this star.
+pub fn Matches.find_holder(self, id: Str) -> Size? { @all.find_where(each => each.holds(id)) }
+
 // Gives a detection one of its candidates, in place of any earlier decision about it.
 pub fn Matches.choose(edit self, index: Int, id: Str) {
   claim succeeds
@@ -108,7 +111,7 @@ pub fn Matches.choose(edit self, index: Int, id: Str) {
   @check_exists(index)
   star = @all[index].candidates.first_where(candidate => candidate.id == id)
     else fail Rejection(:missing, "{id} isn't a candidate for that detection")
-  if @all.find_where(other => other.holds(id)) is some(holder) and holder != index {
+  if @find_holder(id) is some(holder) and holder != index {
     fail Rejection(:taken, "detection {holder + 1} already has {id}")
   }
 

@@ -47,6 +47,7 @@ pub type Request =
   | upload(Image)
   | images
   | list(image: Text, listing: Listing)
+  | curve(star: Text)
   | choose(image: Text, number: Int, star: Text)
   | reject(image: Text, number: Int)
   | discard(image: Text)
@@ -64,6 +65,7 @@ pub fn Request.lines(self) -> Text {
     }
     :images => "IMAGES"
     :list(image, listing) => "{listing.name} {image}"
+    :curve(star) => "CURVE {star}"
     :choose(image, number, star) => "CHOOSE {image} {number} {star}"
     :reject(image, number) => "REJECT {image} {number}"
     :discard(image) => "DISCARD {image}"
@@ -165,6 +167,34 @@ fn Image.row(self, each: Detection) -> Text {
   row
 }
 
+// ## A whole night
+
+fn find_star(id: Str) -> Star {
+  sky.first_where(star => star.id == id) else fail Refusal("missing the catalog has no star {id}")
+}
+
+data Reading { image: Image, number: Int, magnitude: Int?, status: Text }
+
+fn readings_of(star: Star, images: [Image]) -> List<Reading> {
+  var found = List<Reading>()
+  for image in images.sorted_by(it => (it.taken[..], it.name[..])) {
+    for index, each in image.detections {
+      if image.star_of(each) != star { continue }
+      magnitude = image.offset().map(offset => each.magnitude + offset)
+      found.push(Reading { image, number: index + 1, magnitude, status: image.status(each) })
+    }
+  }
+
+  found
+}
+
+fn curve(star: Star, images: [Image]) -> List<Text> {
+  readings_of(star, images).map(it => {
+    magnitude = it.magnitude.map(count => thousandths(count)) else "-"
+    "{it.image.taken} {magnitude} {it.image.name} {it.number} {it.status}"
+  })
+}
+
 // ## The histories
 
 pub data Committed { student: Text, image: Image }
@@ -223,6 +253,7 @@ fn Connection.run(
     :upload(image) => return @upload(image, now, committed)
     :images => return @open(@images.map(image => image.summary()))
     :list(name, listing) => return @open(@images[@find(name)].list(listing))
+    :curve(id) => return @open(curve(find_star(id), @images))
     :choose(name, number, id) => @decide(name, number, id)
     :reject(name, number) => @decide(name, number, none)
     :discard(name) => _ = @images.remove(@find(name))

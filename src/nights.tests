@@ -47,7 +47,8 @@ fn random_request(edit rng: Rng, connection: Connection, minute: Int) -> Request
   place = image.detections.get(number - 1)?.place else 0
   nearby = sky.filter(star => (star.place - place).abs() <= 2)
   cursor = rng.choice(connection.cursors.keys() + [connection.last_cursor]) else panic("has one")
-  match rng.below(29) {
+  id: Text = if rng.below(20) == 0 { "nope" } else { pick(edit rng, sky).id }
+  match rng.below(33) {
     0..=5 => :upload(random_image(edit rng, minute))
     6 => :images
     7..=9 => :list(image.name, pick(edit rng, Listing.all))
@@ -60,6 +61,7 @@ fn random_request(edit rng: Rng, connection: Connection, minute: Int) -> Request
     19..=20 => :commit
     21..=22 => :history(pick(edit rng, sky).id)
     23 => :close(cursor)
+    24..=25 => :curve(id)
     else => :fetch(cursor, pick(edit rng, [1, 2, 100]))
   }
 }

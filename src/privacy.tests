@@ -31,6 +31,7 @@ const about_an_image: List<Text> = [
   "UNMATCHED nova",
   "REJECTED nova",
   "CHANGED nova",
+  "CURVE mira",
   "CHOOSE nova 5 twin-a",
   "REJECT nova 4",
   "DISCARD nova",

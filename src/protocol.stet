@@ -18,6 +18,7 @@ pub type Request =
   | upload(Upload)
   | images
   | list(image: Name, listing: Listing)
+  | curve(star: Name)
   | choose(image: Name, detection: Int, star: Name)
   | reject(image: Name, detection: Int)
   | discard(image: Name)
@@ -36,6 +37,7 @@ table Verb  | arguments: Str {
   unmatched | "IMAGE"
   rejected  | "IMAGE"
   changed   | "IMAGE [THRESHOLD]"
+  curve     | "STAR_ID"
   choose    | "IMAGE DETECTION STAR_ID"
   reject    | "IMAGE DETECTION"
   discard   | "IMAGE"
@@ -91,6 +93,7 @@ pub fn parse(line: Str, take detections: List<Detection> = []) -> Request {
     (:rejected, [name]) => :list(parse_name(name), :rejected)
     (:changed, [name]) => :list(parse_name(name), :changed(default_threshold))
     (:changed, [name, threshold]) => :list(parse_name(name), :changed(parse_threshold(threshold)))
+    (:curve, [id]) => :curve(parse_name(id))
     (:choose, [name, number, id]) => :choose(parse_name(name), parse_number(number), parse_name(id))
     (:reject, [name, number]) => :reject(parse_name(name), parse_number(number))
     (:discard, [name]) => :discard(parse_name(name))

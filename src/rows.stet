@@ -1,5 +1,6 @@
 // How results are written in replies. README.md describes the columns.
 import ./calibration { Calibration }
+import ./curves { Point }
 import ./matching { Match, Status }
 import ./session { Image }
 import ./sky { Position }
@@ -45,5 +46,14 @@ pub fn summary(image: Image) -> Text {
 
 pub fn reading(key: ReadingKey, saved: Reading) -> Text {
   (_, taken, student, image) = key
-  "{taken} {saved.magnitude} {student} {image} {if saved.was_chosen { "chosen" } else { "matched" }}"
+  "{taken} {saved.magnitude} {student} {image} {origin(saved.was_chosen)}"
+}
+
+pub fn point(point: Point) -> Text {
+  magnitude = point.magnitude?.text() else "-"
+  "{point.taken} {magnitude} {point.image} {point.index + 1} {origin(point.was_chosen)}"
+}
+
+fn origin(was_chosen: Bool) -> Str {
+  if was_chosen { "chosen" } else { "matched" }
 }

@@ -1,0 +1,26 @@
+// Follows one star through a session's images.
+import ./calibration { Calibrated }
+import ./session { Image, Session }
+import ./stars { Name }
+
+// One reading of the star. It has no magnitude if its image can't be calibrated.
+pub data Point { taken: Moment, image: Name, index: Size, magnitude: Calibrated?, was_chosen: Bool }
+
+// Returns the star's readings, oldest first, and then by the image's name.
+pub fn curve(session: Session, id: Name) -> List<Point> {
+  var points = session.images.filter_map(image => point_in(image, id))
+  points.sort_by(point => (point.taken, point.image[..]))
+  points
+}
+
+fn point_in(image: Image, id: Name) -> Point? {
+  index = try image.matches.find_holder(id)
+  each = image.matches.all[index]
+  Point {
+    taken: image.taken,
+    image: image.name,
+    index,
+    magnitude: calibration.calibrate(image.matches)?.apply(each.detection.magnitude),
+    was_chosen: not each.is_clear,
+  }
+}

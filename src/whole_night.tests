@@ -1,0 +1,100 @@
+// The commands that cover all of a session's images, mostly on one night of five.
+import server/scenarios { power_loss, start, write_file }
+import ./scenes { log_in, rows_of, send, upload, with_server }
+
+with scenarios
+
+// These make the offset 2.000.
+const references = "359.99 10 8\n0.01 10 9\n0 10.02 10"
+
+// Each image's minute, and its detections from the fourth on. They're uploaded newest first.
+const night: List<(Int, Text)> = [
+  (5, "0 10 10.7"),
+  (4, "0 10 11.3\n0.03 10.0298 9.5"),
+  (3, "0 10 11.5\n0.03 10.0301 9.5\n0.03 10.0304 10.2"),
+  (2, "0 10 11.2\n0.03 10.0302 9.5"),
+  (1, "0 10 11\n0.03 10.0301 9.5"),
+]
+
+fn at(minute: Int) -> Text { "2027-01-06T22:{minute.zero_pad(2)}:00.000Z" }
+
+fn add_image(name: Str, minute: Int, lines: Str) {
+  expect upload("ann", name, at(minute), "{references}\n{lines}").contains(" offset=2.000 ")
+}
+
+fn with_night(scenario: fn()) {
+  with_server(() => {
+    for (minute, lines) in night { add_image("n{minute}", minute, lines) }
+    scenario()
+  })
+}
+
+// ## CURVE
+
+test "a curve has a star's calibrated readings, oldest first" {
+  with_night(() => {
+    expect rows_of("ann", "CURVE mira") == [
+      "{at(1)} 13.000 n1 4 matched",
+      "{at(2)} 13.200 n2 4 matched",
+      "{at(3)} 13.500 n3 4 matched",
+      "{at(4)} 13.300 n4 4 matched",
+      "{at(5)} 12.700 n5 4 matched",
+    ]
+    expect rows_of("ann", "CURVE twin-a") == ["{at(4)} 11.500 n4 5 matched"]
+    expect rows_of("ann", "CURVE south").is_empty()
+  })
+}
+
+test "a curve puts images of the same time in the order that the history will" {
+  with_server(() => {
+    for name in ["b", "a9", "~", "a", "B", "a10", "a!"] { add_image(name, 1, "0 10 11") }
+    names = rows_of("ann", "CURVE mira").map(row => "{row.words().list()[2]}")
+    expect names == ["B", "a", "a!", "a10", "a9", "b", "~"]
+    expect send("ann", "COMMIT").starts_with("OK")
+    expect rows_of("bo", "HISTORY mira") == names.map(name => "{at(1)} 13.000 ann {name} matched")
+  })
+}
+
+test "a curve's cursor keeps the rows that there were when it was opened" {
+  with_night(() => {
+    rows = rows_of("ann", "CURVE mira")
+    expect send("ann", "CURVE mira") == "OK cursor=2 total=5"
+    expect send("ann", "REJECT n3 4") == "OK"
+    expect send("ann", "FETCH 2") == "OK rows=5 left=0\n{rows.join("\n")}"
+    expect send("ann", "CURVE mira") == "OK cursor=3 total=4"
+  })
+}
+
+// ## What they have in common
+
+const about_a_star: List<Text> = ["CURVE"]
+
+test "a star that isn't in the catalog is missing, even if it has a history" {
+  with_night(() => {
+    for verb in about_a_star {
+      expect send("ann", "{verb} nope") == "ERR missing the catalog has no star nope"
+    }
+
+    expect send("ann", "COMMIT").starts_with("OK")
+    power_loss()
+    write_file("catalog.csv", "id,ra,dec,mag,steady\n")
+    start([])
+    log_in("later", "ann")
+    expect rows_of("later", "HISTORY mira").size == 5
+    for verb in about_a_star {
+      expect send("later", "{verb} mira") == "ERR missing the catalog has no star mira"
+    }
+  })
+}
+
+test "a bad argument is refused before its star is looked up" {
+  request = each("CURVE", "CURVE nope 1", "CURVE é")
+  with_night(() => { expect send("ann", request).starts_with("ERR bad ") })
+}
+
+test "another connection finds nothing, which isn't an error" {
+  with_night(() => {
+    log_in("ann-again", "ann")
+    for other in ["bo", "ann-again"] { expect send(other, "CURVE mira") == "OK cursor=1 total=0" }
+  })
+}
