@@ -85,7 +85,7 @@ spec fn is_median(middle: Int, values: [Int]) -> Bool {
 }
 
 // For an even count, this is halfway between the middle two, rounded down.
-fn median(values: [Int]) -> Int {
+pub fn median(values: [Int]) -> Int {
   require not values.is_empty()
   claim is_median(result, values)
 

@@ -18,6 +18,7 @@ import ./session { Session }
 import ./stars { Name }
 import ./state { State, database }
 import ./submission { Submission }
+import ./variations
 
 // All that a connection remembers. No other connection can reach it.
 pub type Client { student: Name, session: Session = Session(), cursors: Cursors = Cursors() }
@@ -133,6 +134,8 @@ pub fn Client.run(edit self, request: Request, now: Moment, catalog: Catalog) ->
       lines = compute(() => curves.curve(@session, id).map(point => rows.point(point)))
       @open_cursor(:written(lines))
     }
+    :varying(threshold, length) =>
+      @open_cursor(:varying(compute(() => variations.find(@session, threshold, length))))
     :choose(name, number, id) => {
       @session.matches_to_edit(name).choose(number - 1, id)
       "OK"

@@ -6,6 +6,7 @@ import ./rows
 import ./sky { Position }
 import ./stars { Star }
 import ./state { State }
+import ./variations { Variation }
 
 const max_open_cursors = 8
 
@@ -13,17 +14,19 @@ pub const max_page_size = 10_000
 pub type PageSize = Int where 1 <= it <= max_page_size
 pub type CursorId = distinct Int
 
-// A search or a history may be very long, so its rows are only written out as they're fetched.
+// All but the first may be very long, so their rows are only written out as they're fetched.
 pub type Source =
   | written(Frozen<List<Text>>)
   | search(center: Position, found: Frozen<List<Frozen<Star>>>)
   | history(History)
+  | varying(Frozen<List<Variation>>)
 
 pub fn Source.size(self) -> Size {
   match self {
     :written(lines) => lines.size
     :search(_, found) => found.size
     :history(readings) => readings.size
+    :varying(found) => found.size
   }
 }
 
@@ -34,6 +37,7 @@ fn Source.page(edit self, start: Size, end: Size, state: State) -> List<Text> {
     :search(center, found) => found[start..end].map(star => rows.found_star(star, center))
     :history(readings) =>
       readings.advance(state, end - start).map(((key, reading)) => rows.reading(key, reading))
+    :varying(found) => found[start..end].map(each => rows.variation(each))
   }
 }
 

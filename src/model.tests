@@ -48,6 +48,7 @@ pub type Request =
   | images
   | list(image: Text, listing: Listing)
   | curve(star: Text)
+  | varying(threshold: Int, length: Int)
   | choose(image: Text, number: Int, star: Text)
   | reject(image: Text, number: Int)
   | discard(image: Text)
@@ -66,6 +67,9 @@ pub fn Request.lines(self) -> Text {
     :images => "IMAGES"
     :list(image, listing) => "{listing.name} {image}"
     :curve(star) => "CURVE {star}"
+    :varying(200, 3) => "VARYING"
+    :varying(threshold, 3) => "VARYING {thousandths(threshold)}"
+    :varying(threshold, length) => "VARYING {thousandths(threshold)} {length}"
     :choose(image, number, star) => "CHOOSE {image} {number} {star}"
     :reject(image, number) => "REJECT {image} {number}"
     :discard(image) => "DISCARD {image}"
@@ -195,6 +199,35 @@ fn curve(star: Star, images: [Image]) -> List<Text> {
   })
 }
 
+fn longest_run(differences: [Int], threshold: Int) -> Int {
+  var longest = 0
+  for start in 0..differences.size {
+    for end in start..=differences.size {
+      part = differences[start..end]
+      if part.all(it => it >= threshold) or part.all(it => it <= -threshold) {
+        longest = max(longest, part.size)
+      }
+    }
+  }
+
+  longest
+}
+
+fn varying(threshold: Int, length: Int, images: [Image]) -> List<Text> {
+  var rows = List<Text>()
+  for run in reverse length..images.size + 1 {
+    for star in sky.sorted_by(it => it.id[..]) {
+      seen = readings_of(star, images).filter_map(it => it.magnitude)
+      if longest_run(seen.map(it => it - star.magnitude), threshold) != run { continue }
+      spread = [seen.sorted()[0], median(seen), seen.sorted().reversed()[0]]
+      shown = spread.map(it => thousandths(it)).join(" ")
+      rows.push("{star.id} {thousandths(star.magnitude)} {seen.size} {run} {shown}")
+    }
+  }
+
+  rows
+}
+
 // ## The histories
 
 pub data Committed { student: Text, image: Image }
@@ -254,6 +287,7 @@ fn Connection.run(
     :images => return @open(@images.map(image => image.summary()))
     :list(name, listing) => return @open(@images[@find(name)].list(listing))
     :curve(id) => return @open(curve(find_star(id), @images))
+    :varying(threshold, length) => return @open(varying(threshold, length, @images))
     :choose(name, number, id) => @decide(name, number, id)
     :reject(name, number) => @decide(name, number, none)
     :discard(name) => _ = @images.remove(@find(name))

@@ -32,6 +32,7 @@ const about_an_image: List<Text> = [
   "REJECTED nova",
   "CHANGED nova",
   "CURVE mira",
+  "VARYING 0.2 1",
   "CHOOSE nova 5 twin-a",
   "REJECT nova 4",
   "DISCARD nova",

@@ -7,10 +7,12 @@ import ./rejection { Rejection }
 import ./session { Upload }
 import ./sky { Arcseconds, Cone, Position, Radius }
 import ./stars { Name }
+import ./variations { RunLength }
 
 const default_page_size = 100
 const default_match_radius: Radius = 2
 const default_threshold: Threshold = 0.2
+const default_run_length = 3
 
 pub type Request =
   | star(id: Name)
@@ -19,6 +21,7 @@ pub type Request =
   | images
   | list(image: Name, listing: Listing)
   | curve(star: Name)
+  | varying(threshold: Threshold, length: RunLength)
   | choose(image: Name, detection: Int, star: Name)
   | reject(image: Name, detection: Int)
   | discard(image: Name)
@@ -38,6 +41,7 @@ table Verb  | arguments: Str {
   rejected  | "IMAGE"
   changed   | "IMAGE [THRESHOLD]"
   curve     | "STAR_ID"
+  varying   | "[THRESHOLD [LENGTH]]"
   choose    | "IMAGE DETECTION STAR_ID"
   reject    | "IMAGE DETECTION"
   discard   | "IMAGE"
@@ -94,6 +98,10 @@ pub fn parse(line: Str, take detections: List<Detection> = []) -> Request {
     (:changed, [name]) => :list(parse_name(name), :changed(default_threshold))
     (:changed, [name, threshold]) => :list(parse_name(name), :changed(parse_threshold(threshold)))
     (:curve, [id]) => :curve(parse_name(id))
+    (:varying, []) => :varying(default_threshold, default_run_length)
+    (:varying, [threshold]) => :varying(parse_threshold(threshold), default_run_length)
+    (:varying, [threshold, length]) =>
+      :varying(parse_threshold(threshold), parse_run_length(length))
     (:choose, [name, number, id]) => :choose(parse_name(name), parse_number(number), parse_name(id))
     (:reject, [name, number]) => :reject(parse_name(name), parse_number(number))
     (:discard, [name]) => :discard(parse_name(name))
@@ -139,6 +147,11 @@ fn parse_page_size(word: Str) -> PageSize {
 fn parse_threshold(word: Str) -> Threshold {
   if stars.read_magnitude(word) is some(magnitude) and magnitude > 0 { return magnitude }
   fail Rejection(:bad, "a threshold is 0.001 to 50 magnitudes")
+}
+
+fn parse_run_length(word: Str) -> RunLength {
+  RunLength.of(parse_number(word))
+    else fail Rejection(:bad, "a run has 1 to {variations.max_run_length} readings")
 }
 
 fn parse_position(ra: Str, dec: Str) -> Position {

@@ -6,6 +6,7 @@ import ./session { Image }
 import ./sky { Position }
 import ./stars { Star }
 import ./state { Reading, ReadingKey }
+import ./variations { Variation }
 
 pub fn star(star: Star) -> Text {
   "{star.id} {star.position} {star.magnitude} {if star.is_steady { "steady" } else { "other" }}"
@@ -56,4 +57,9 @@ pub fn point(point: Point) -> Text {
 
 fn origin(was_chosen: Bool) -> Str {
   if was_chosen { "chosen" } else { "matched" }
+}
+
+pub fn variation(found: Variation) -> Text {
+  "{found.star.id} {found.star.magnitude} {found.readings} {found.longest_run}"
+    + " {found.brightest} {found.median} {found.faintest}"
 }

@@ -65,6 +65,48 @@ test "a curve's cursor keeps the rows that there were when it was opened" {
   })
 }
 
+// ## VARYING
+
+test "a star is varying if it has a run that's long enough, and far enough from the catalog" {
+  with_night(() => {
+    expect rows_of("ann", "VARYING") == ["mira 13.000 5 3 12.700 13.200 13.500"]
+    expect rows_of("ann", "VARYING 0.201").is_empty()
+    expect rows_of("ann", "VARYING 0.3 2") == ["mira 13.000 5 2 12.700 13.200 13.500"]
+    expect rows_of("ann", "VARYING 0.2 4").is_empty()
+    expect rows_of("ann", "VARYING 50 1000").is_empty()
+  })
+}
+
+test "a run isn't broken by an image that lacks the star, or that isn't calibrated" {
+  request = each("REJECT n3 4", "REJECT n3 1")
+  with_night(() => {
+    expect send("ann", "VARYING") == "OK cursor=1 total=1"
+    expect send("ann", request) == "OK"
+    expect rows_of("ann", "VARYING 0.2 2") == ["mira 13.000 4 2 12.700 13.100 13.300"]
+    expect send("ann", "FETCH 1") == "OK rows=1 left=0\nmira 13.000 5 3 12.700 13.200 13.500"
+  })
+}
+
+test "the longest run comes first and ties go by id, even for steady stars" {
+  with_server(() => {
+    add_image("m1", 1, "123 -90 7\n0 10 11\n0 89.999 6")
+    add_image("m2", 2, "123 -90 7\n0 10 12\n0 89.999 8")
+    expect rows_of("ann", "VARYING 1 1") == [
+      "south 8.000 2 2 9.000 9.000 9.000",
+      "mira 13.000 2 1 13.000 13.500 14.000",
+      "north-1 9.000 2 1 8.000 9.000 10.000",
+    ]
+  })
+}
+
+test "a median is rounded down, even below zero" {
+  with_server(() => {
+    add_image("m1", 1, "0 10 -3")
+    add_image("m2", 2, "0 10 -3.003")
+    expect rows_of("ann", "VARYING 1 2") == ["mira 13.000 2 2 -1.003 -1.002 -1.000"]
+  })
+}
+
 // ## What they have in common
 
 const about_a_star: List<Text> = ["CURVE"]
@@ -88,13 +130,26 @@ test "a star that isn't in the catalog is missing, even if it has a history" {
 }
 
 test "a bad argument is refused before its star is looked up" {
-  request = each("CURVE", "CURVE nope 1", "CURVE é")
+  request = each(
+    "CURVE",
+    "CURVE nope 1",
+    "CURVE é",
+    "VARYING 0",
+    "VARYING 50.001",
+    "VARYING 0.2 0",
+    "VARYING 0.2 1001",
+    "VARYING 0.2 1.5",
+    "VARYING 0.2 1 1",
+  )
   with_night(() => { expect send("ann", request).starts_with("ERR bad ") })
 }
 
 test "another connection finds nothing, which isn't an error" {
   with_night(() => {
     log_in("ann-again", "ann")
-    for other in ["bo", "ann-again"] { expect send(other, "CURVE mira") == "OK cursor=1 total=0" }
+    for other in ["bo", "ann-again"] {
+      expect send(other, "CURVE mira") == "OK cursor=1 total=0"
+      expect send(other, "VARYING") == "OK cursor=2 total=0"
+    }
   })
 }
