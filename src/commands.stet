@@ -96,7 +96,12 @@ pub fn Client.run(edit self, request: Request, now: Moment, catalog: Catalog) ->
     @session.images == (old @session).images.filter(image => image.name != name)
   }
 
-  claim request is :upload(_) | :choose(_, _, _) | :reject(_, _) | :discard(_) | :commit
+  claim request is :upload(_)
+      | :choose(_, _, _)
+      | :reject(_, _)
+      | :choose_all(_, _)
+      | :discard(_)
+      | :commit
     or identical(@session, old @session)
 
   // **Refusals.** A refused request leaves the session and the cursors as they were.
@@ -144,6 +149,10 @@ pub fn Client.run(edit self, request: Request, now: Moment, catalog: Catalog) ->
       @session.matches_to_edit(name).reject(number - 1)
       "OK"
     }
+    :choose_all(id, radius) => {
+      check_in_catalog(id, catalog)
+      "OK {rows.outcomes(edit_session(edit @session, draft => draft.choose_all(id, radius)))}"
+    }
     :discard(name) => {
       @session.discard(name)
       "OK"
@@ -184,6 +193,21 @@ fn compute<T: Copy + Owned>(work: pure fn() -> T fails Rejection) -> Frozen<T> {
   }
 
   result else fail listener.EndReason.aborted
+}
+
+// Makes a change to many images. It's made to a copy in `compute`, so if memory runs out partway
+// through, the session is as it was.
+fn edit_session<T: Copy + Owned>(
+  edit session: Session,
+  change: pure fn(edit Session) -> T fails Rejection,
+) -> T {
+  (answer, changed) = compute(() => {
+    var draft = copy session
+    (change(edit draft), draft)
+  }).into_owned()
+
+  session = changed
+  answer
 }
 
 fn short_of_memory() -> Rejection { Rejection(:down, "the server is short of memory") }

@@ -57,6 +57,16 @@ pub fn Match.accepted_star(self) -> Frozen<Star>? {
 
 fn Match.holds(self, id: Str) -> Bool { @accepted_star() is some(star) and star.id == id }
 
+fn Match.is_contender(self, id: Str, radius: Radius?) -> Bool {
+  if @status() is not :ambiguous { return false }
+  @candidates.any(
+    star => star.id == id and match radius {
+      some(limit) => @detection.position.separation(star.position) <= limit
+      none => true
+    }
+  )
+}
+
 // ## One image
 
 // A Frozen isn't charged to its connection, which would be stopped for its size if memory ran
@@ -146,6 +156,19 @@ pub spec fn differ_only_in_decision(
 
 fn Matches.check_exists(self, index: Int) {
   if not (0 <= index < @all.size) { fail Rejection(:missing, "the image has no such detection") }
+}
+
+// ## Deciding by star
+
+// What `choose_sole_contender` found.
+pub type Outcome = chosen | held | crowded | absent
+
+pub fn Matches.choose_sole_contender(edit self, id: Str, radius: Radius?) -> Outcome {
+  if @find_holder(id) is not none { return :held }
+  index = @all.find_where(each => each.is_contender(id, radius)) else return :absent
+  if @all[index + 1..].any(each => each.is_contender(id, radius)) { return :crowded }
+  @choose(index, id)
+  :chosen
 }
 
 // ## Matching

@@ -51,6 +51,7 @@ pub type Request =
   | varying(threshold: Int, length: Int)
   | choose(image: Text, number: Int, star: Text)
   | reject(image: Text, number: Int)
+  | choose_all(star: Text, radius: Int?)  // That's in thousandths of an arcsecond.
   | discard(image: Text)
   | commit
   | history(star: Text)
@@ -72,6 +73,7 @@ pub fn Request.lines(self) -> Text {
     :varying(threshold, length) => "VARYING {thousandths(threshold)} {length}"
     :choose(image, number, star) => "CHOOSE {image} {number} {star}"
     :reject(image, number) => "REJECT {image} {number}"
+    :choose_all(star, radius) => "CHOOSEALL {star} {radius.map(it => thousandths(it)) else ""}"
     :discard(image) => "DISCARD {image}"
     :commit => "COMMIT"
     :history(star) => "HISTORY {star}"
@@ -228,6 +230,31 @@ fn varying(threshold: Int, length: Int, images: [Image]) -> List<Text> {
   rows
 }
 
+fn choose_all(star: Star, radius: Int?, edit images: List<Image>) -> Text {
+  var chosen = 0, held = 0, crowded = 0, absent = 0
+  for edit image in images {
+    var contenders = List<Int>()
+    for index, each in image.detections {
+      if radius is some(limit) and 3_600 * (star.place - each.place).abs() > limit { continue }
+      if image.status(each) == "ambiguous" and image.candidates(each).has(star) {
+        contenders.push(index)
+      }
+    }
+
+    match contenders {
+      _ if image.detections.any(each => image.star_of(each) == star) => held += 1
+      [] => absent += 1
+      [index] => {
+        image.detections[index].choice = star
+        chosen += 1
+      }
+      else => crowded += 1
+    }
+  }
+
+  "OK chosen={chosen} held={held} crowded={crowded} absent={absent}"
+}
+
 // ## The histories
 
 pub data Committed { student: Text, image: Image }
@@ -290,6 +317,7 @@ fn Connection.run(
     :varying(threshold, length) => return @open(varying(threshold, length, @images))
     :choose(name, number, id) => @decide(name, number, id)
     :reject(name, number) => @decide(name, number, none)
+    :choose_all(id, radius) => return choose_all(find_star(id), radius, edit @images)
     :discard(name) => _ = @images.remove(@find(name))
     :commit => return @commit(edit committed)
     :history(id) => return @open(history(id, committed))

@@ -14,6 +14,7 @@ const secret_work: List<(Text, Text)> = [
   (upload_request("spare"), "OK image=spare"),
   ("CHOOSE nova 5 twin-a", "OK"),
   ("REJECT nova 4", "OK"),
+  ("CHOOSEALL twin-b", "OK chosen=1"),
   ("DISCARD spare", "OK"),
   ("MATCHES nova", "OK cursor=1"),
   ("FETCH 1 1", "OK rows=1"),
@@ -35,6 +36,7 @@ const about_an_image: List<Text> = [
   "VARYING 0.2 1",
   "CHOOSE nova 5 twin-a",
   "REJECT nova 4",
+  "CHOOSEALL twin-b",
   "DISCARD nova",
 ]
 

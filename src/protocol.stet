@@ -24,6 +24,7 @@ pub type Request =
   | varying(threshold: Threshold, length: RunLength)
   | choose(image: Name, detection: Int, star: Name)
   | reject(image: Name, detection: Int)
+  | choose_all(star: Name, radius: Radius?)
   | discard(image: Name)
   | commit
   | history(star: Name)
@@ -44,6 +45,7 @@ table Verb  | arguments: Str {
   varying   | "[THRESHOLD [LENGTH]]"
   choose    | "IMAGE DETECTION STAR_ID"
   reject    | "IMAGE DETECTION"
+  chooseall | "STAR_ID [RADIUS]"
   discard   | "IMAGE"
   commit    | ""
   history   | "STAR_ID"
@@ -104,6 +106,8 @@ pub fn parse(line: Str, take detections: List<Detection> = []) -> Request {
       :varying(parse_threshold(threshold), parse_run_length(length))
     (:choose, [name, number, id]) => :choose(parse_name(name), parse_number(number), parse_name(id))
     (:reject, [name, number]) => :reject(parse_name(name), parse_number(number))
+    (:chooseall, [id]) => :choose_all(parse_name(id), none)
+    (:chooseall, [id, radius]) => :choose_all(parse_name(id), parse_radius(radius))
     (:discard, [name]) => :discard(parse_name(name))
     (:commit, []) => :commit
     (:history, [id]) => :history(parse_name(id))

@@ -1,7 +1,7 @@
 // How results are written in replies. README.md describes the columns.
 import ./calibration { Calibration }
 import ./curves { Point }
-import ./matching { Match, Status }
+import ./matching { Match, Outcome, Status }
 import ./session { Image }
 import ./sky { Position }
 import ./stars { Star }
@@ -62,4 +62,8 @@ fn origin(was_chosen: Bool) -> Str {
 pub fn variation(found: Variation) -> Text {
   "{found.star.id} {found.star.magnitude} {found.readings} {found.longest_run}"
     + " {found.brightest} {found.median} {found.faintest}"
+}
+
+pub fn outcomes(outcomes: [Outcome]) -> Text {
+  Outcome.all.map(kind => "{kind.name}={outcomes.count(each => each == kind)}").join(" ")
 }

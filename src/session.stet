@@ -1,7 +1,7 @@
 // A student's uploaded images, which are private until they're committed.
 import ./calibration { Calibration, min_references }
 import ./catalog { Catalog }
-import ./matching { Decision, Detection, Matches }
+import ./matching { Decision, Detection, Matches, Outcome }
 import ./rejection { Rejection }
 import ./sky { Radius }
 import ./stars { Name }
@@ -118,3 +118,13 @@ pub fn Session.add(edit self, take image: Image) {
 }
 
 pub fn Session.discard(edit self, name: Name) { _ = @images.remove(@index_of(name)) }
+
+// Returns each image's outcome.
+pub fn Session.choose_all(edit self, id: Name, radius: Radius?) -> List<Outcome> {
+  var outcomes = List<Outcome>()
+  for edit image in @images {
+    outcomes.push(image.matches.choose_sole_contender(id, radius))
+  }
+
+  outcomes
+}

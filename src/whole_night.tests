@@ -29,6 +29,10 @@ fn with_night(scenario: fn()) {
   })
 }
 
+fn images_in_curve(id: Str) -> List<Text> {
+  rows_of("ann", "CURVE {id}").map(row => "{row.words().list()[2]}")
+}
+
 // ## CURVE
 
 test "a curve has a star's calibrated readings, oldest first" {
@@ -48,7 +52,7 @@ test "a curve has a star's calibrated readings, oldest first" {
 test "a curve puts images of the same time in the order that the history will" {
   with_server(() => {
     for name in ["b", "a9", "~", "a", "B", "a10", "a!"] { add_image(name, 1, "0 10 11") }
-    names = rows_of("ann", "CURVE mira").map(row => "{row.words().list()[2]}")
+    names = images_in_curve("mira")
     expect names == ["B", "a", "a!", "a10", "a9", "b", "~"]
     expect send("ann", "COMMIT").starts_with("OK")
     expect rows_of("bo", "HISTORY mira") == names.map(name => "{at(1)} 13.000 ann {name} matched")
@@ -107,9 +111,60 @@ test "a median is rounded down, even below zero" {
   })
 }
 
+// ## CHOOSEALL
+
+test "each image's sole contender gets the star, and a commit saves the curve" {
+  with_night(() => {
+    expect send("ann", "CHOOSEALL twin-a") == "OK chosen=2 held=1 crowded=1 absent=1"
+    expect send("ann", "CHOOSEALL twin-a") == "OK chosen=0 held=3 crowded=1 absent=1"
+    expect rows_of("ann", "CURVE twin-a")
+      == ["{at(1)} 11.500 n1 5 chosen", "{at(2)} 11.500 n2 5 chosen", "{at(4)} 11.500 n4 5 matched"]
+
+    expect send("ann", "COMMIT") == "OK images=5 readings=23 undecided=2"
+    expect rows_of("ann", "HISTORY twin-a") == [
+      "{at(1)} 11.500 ann n1 chosen",
+      "{at(2)} 11.500 ann n2 chosen",
+      "{at(4)} 11.500 ann n4 matched",
+    ]
+    expect rows_of("ann", "CURVE twin-a").is_empty()
+  })
+}
+
+test "a radius leaves out the contenders that are farther away" {
+  with_night(() => {
+    expect send("ann", "CHOOSEALL twin-a 0.36") == "OK chosen=2 held=1 crowded=0 absent=2"
+    expect send("ann", "CHOOSEALL twin-b") == "OK chosen=2 held=0 crowded=0 absent=3"
+    expect rows_of("ann", "CURVE twin-b")
+      == ["{at(2)} 11.500 n2 5 chosen", "{at(3)} 12.200 n3 6 chosen"]
+    expect rows_of("ann", "VARYING 0.5 1")
+      == ["mira 13.000 5 1 12.700 13.200 13.500", "twin-b 12.200 2 1 11.500 11.850 12.200"]
+  })
+}
+
+test "a radius is compared with the separation that's shown" {
+  // These are 0.3604 and 0.3596 arcseconds from twin-a.
+  dec = each("10.0301001", "10.0300999")
+  with_server(() => {
+    add_image("m1", 1, "0.03 {dec} 9.5")
+    expect rows_of("ann", "AMBIGUOUS m1")[0].contains(" twin-a 11.500 0.360 ")
+    expect send("ann", "CHOOSEALL twin-a 0.359") == "OK chosen=0 held=0 crowded=0 absent=1"
+    expect send("ann", "CHOOSEALL twin-a 0.36") == "OK chosen=1 held=0 crowded=0 absent=0"
+  })
+}
+
+test "a later upload isn't affected by CHOOSEALL, and takes its place in a curve and a run" {
+  with_night(() => {
+    expect send("ann", "CHOOSEALL twin-a").starts_with("OK")
+    expect upload("ann", "n0", at(3), "{references}\n{night[4].1}")
+      .contains(" chosen=0 ambiguous=1 ")
+    expect images_in_curve("mira") == ["n1", "n2", "n0", "n3", "n4", "n5"]
+    expect rows_of("ann", "VARYING").is_empty()
+  })
+}
+
 // ## What they have in common
 
-const about_a_star: List<Text> = ["CURVE"]
+const about_a_star: List<Text> = ["CURVE", "CHOOSEALL"]
 
 test "a star that isn't in the catalog is missing, even if it has a history" {
   with_night(() => {
@@ -140,6 +195,10 @@ test "a bad argument is refused before its star is looked up" {
     "VARYING 0.2 1001",
     "VARYING 0.2 1.5",
     "VARYING 0.2 1 1",
+    "CHOOSEALL",
+    "CHOOSEALL nope -1",
+    "CHOOSEALL nope 648000.001",
+    "CHOOSEALL nope 1 1",
   )
   with_night(() => { expect send("ann", request).starts_with("ERR bad ") })
 }
@@ -150,6 +209,7 @@ test "another connection finds nothing, which isn't an error" {
     for other in ["bo", "ann-again"] {
       expect send(other, "CURVE mira") == "OK cursor=1 total=0"
       expect send(other, "VARYING") == "OK cursor=2 total=0"
+      expect send(other, "CHOOSEALL twin-a") == "OK chosen=0 held=0 crowded=0 absent=0"
     }
   })
 }
