@@ -54,6 +54,8 @@ A request is a line of words. The reply is `OK …` or `ERR code explanation`, a
 | `CURVE star` | Opens a cursor of the star's readings in this session, as `time magnitude image detection matched` (or `chosen`). |
 | `VARYING [threshold [length]]` | Opens a cursor of the stars that have a run of at least that length (1 to 1000, and 3 by default), as `id catalog-magnitude readings longest-run brightest median faintest`. The longest run comes first, and ties go by id. |
 | `CHOOSEALL star [radius]` | Gives the star to each image's sole contender, as `CHOOSE` would. It counts the images, as `OK chosen=N held=N crowded=N absent=N`. |
+| `REJECTALL star` | Rejects all of the star's readings, and replies with `OK rejected=N`. |
+| `RESET star` | Puts every detection that has the star as a candidate back as it was uploaded, even one that was given another star. `OK reset=N` counts those that were shown as chosen or rejected. |
 | `DISCARD image` | Removes an image from the session. |
 | `COMMIT` | Adds the accepted readings of all the session's images to the histories, and empties the session. Undecided detections are left out for good. |
 | `HISTORY star` | Opens a cursor of `time magnitude student image matched` (or `chosen`), oldest first. |

@@ -100,6 +100,8 @@ pub fn Client.run(edit self, request: Request, now: Moment, catalog: Catalog) ->
       | :choose(_, _, _)
       | :reject(_, _)
       | :choose_all(_, _)
+      | :reject_all(_)
+      | :reset(_)
       | :discard(_)
       | :commit
     or identical(@session, old @session)
@@ -151,7 +153,18 @@ pub fn Client.run(edit self, request: Request, now: Moment, catalog: Catalog) ->
     }
     :choose_all(id, radius) => {
       check_in_catalog(id, catalog)
-      "OK {rows.outcomes(edit_session(edit @session, draft => draft.choose_all(id, radius)))}"
+      outcomes = edit_session(edit @session, draft => draft.choose_all(id, radius))
+      "OK {rows.outcomes(outcomes)}"
+    }
+    :reject_all(id) => {
+      check_in_catalog(id, catalog)
+      count = edit_session(edit @session, draft => draft.reject_all(id))
+      "OK rejected={count}"
+    }
+    :reset(id) => {
+      check_in_catalog(id, catalog)
+      count = edit_session(edit @session, draft => draft.reset(id))
+      "OK reset={count}"
     }
     :discard(name) => {
       @session.discard(name)

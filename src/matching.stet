@@ -171,6 +171,27 @@ pub fn Matches.choose_sole_contender(edit self, id: Str, radius: Radius?) -> Out
   :chosen
 }
 
+// Returns whether a detection had the star.
+pub fn Matches.reject_holder(edit self, id: Str) -> Bool {
+  index = @find_holder(id) else return false
+  @reject(index)
+  true
+}
+
+// Forgets what was decided about each detection that has the star as a candidate. Returns how many
+// of them were shown as chosen or rejected, which leaves out a clear match that was chosen.
+pub fn Matches.reset(edit self, id: Str) -> Int {
+  var count = 0
+  for index in 0..@all.size {
+    each = @all[index]
+    if each.decision is :undecided or not each.candidates.any(star => star.id == id) { continue }
+    if each.status() is :chosen | :rejected { count += 1 }
+    @all[index].edit_value(one => one.decision = :undecided)
+  }
+
+  count
+}
+
 // ## Matching
 
 // Fails if the detections have more than `max_candidates` candidates between them.

@@ -52,6 +52,8 @@ pub type Request =
   | choose(image: Text, number: Int, star: Text)
   | reject(image: Text, number: Int)
   | choose_all(star: Text, radius: Int?)  // That's in thousandths of an arcsecond.
+  | reject_all(star: Text)
+  | reset(star: Text)
   | discard(image: Text)
   | commit
   | history(star: Text)
@@ -74,6 +76,8 @@ pub fn Request.lines(self) -> Text {
     :choose(image, number, star) => "CHOOSE {image} {number} {star}"
     :reject(image, number) => "REJECT {image} {number}"
     :choose_all(star, radius) => "CHOOSEALL {star} {radius.map(it => thousandths(it)) else ""}"
+    :reject_all(star) => "REJECTALL {star}"
+    :reset(star) => "RESET {star}"
     :discard(image) => "DISCARD {image}"
     :commit => "COMMIT"
     :history(star) => "HISTORY {star}"
@@ -255,6 +259,35 @@ fn choose_all(star: Star, radius: Int?, edit images: List<Image>) -> Text {
   "OK chosen={chosen} held={held} crowded={crowded} absent={absent}"
 }
 
+fn reject_all(star: Star, edit images: List<Image>) -> Text {
+  found = readings_of(star, images)
+  for edit image in images {
+    for reading in found.filter(it => it.image.name == image.name) {
+      edit each = image.detections[reading.number - 1]
+      each.choice = none
+      each.is_rejected = true
+    }
+  }
+
+  "OK rejected={found.size}"
+}
+
+fn count_decided(images: [Image]) -> Int {
+  images.sum(image => image.count("chosen") + image.count("rejected"))
+}
+
+fn reset(star: Star, edit images: List<Image>) -> Text {
+  decided = count_decided(images)
+  for edit image in images {
+    image.detections = image.detections.map(each => {
+      uploaded = Detection { place: each.place, magnitude: each.magnitude }
+      if image.candidates(each).has(star) { uploaded } else { each }
+    })
+  }
+
+  "OK reset={decided - count_decided(images)}"
+}
+
 // ## The histories
 
 pub data Committed { student: Text, image: Image }
@@ -318,6 +351,8 @@ fn Connection.run(
     :choose(name, number, id) => @decide(name, number, id)
     :reject(name, number) => @decide(name, number, none)
     :choose_all(id, radius) => return choose_all(find_star(id), radius, edit @images)
+    :reject_all(id) => return reject_all(find_star(id), edit @images)
+    :reset(id) => return reset(find_star(id), edit @images)
     :discard(name) => _ = @images.remove(@find(name))
     :commit => return @commit(edit committed)
     :history(id) => return @open(history(id, committed))

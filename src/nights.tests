@@ -48,7 +48,7 @@ fn random_request(edit rng: Rng, connection: Connection, minute: Int) -> Request
   nearby = sky.filter(star => (star.place - place).abs() <= 2)
   cursor = rng.choice(connection.cursors.keys() + [connection.last_cursor]) else panic("has one")
   id: Text = if rng.below(20) == 0 { "nope" } else { pick(edit rng, sky).id }
-  match rng.below(40) {
+  match rng.below(43) {
     0..=5 => :upload(random_image(edit rng, minute))
     6 => :images
     7..=9 => :list(image.name, pick(edit rng, Listing.all))
@@ -64,6 +64,8 @@ fn random_request(edit rng: Rng, connection: Connection, minute: Int) -> Request
     24..=25 => :curve(id)
     26..=27 => :varying(pick(edit rng, [1, 199, 200, 200, 201, 1_000]), 1 + rng.below(3))
     28..=30 => :choose_all(id, pick<Int?>(edit rng, [none, none, 0, 3_599, 3_600, 7_200]))
+    31 => :reject_all(id)
+    32..=33 => :reset(id)
     else => :fetch(cursor, pick(edit rng, [1, 2, 100]))
   }
 }

@@ -15,6 +15,8 @@ const secret_work: List<(Text, Text)> = [
   ("CHOOSE nova 5 twin-a", "OK"),
   ("REJECT nova 4", "OK"),
   ("CHOOSEALL twin-b", "OK chosen=1"),
+  ("REJECTALL ref-1", "OK rejected=2"),
+  ("RESET ref-1", "OK reset=2"),
   ("DISCARD spare", "OK"),
   ("MATCHES nova", "OK cursor=1"),
   ("FETCH 1 1", "OK rows=1"),
@@ -37,6 +39,8 @@ const about_an_image: List<Text> = [
   "CHOOSE nova 5 twin-a",
   "REJECT nova 4",
   "CHOOSEALL twin-b",
+  "REJECTALL twin-a",
+  "RESET twin-b",
   "DISCARD nova",
 ]
 

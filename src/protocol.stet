@@ -25,6 +25,8 @@ pub type Request =
   | choose(image: Name, detection: Int, star: Name)
   | reject(image: Name, detection: Int)
   | choose_all(star: Name, radius: Radius?)
+  | reject_all(star: Name)
+  | reset(star: Name)
   | discard(image: Name)
   | commit
   | history(star: Name)
@@ -46,6 +48,8 @@ table Verb  | arguments: Str {
   choose    | "IMAGE DETECTION STAR_ID"
   reject    | "IMAGE DETECTION"
   chooseall | "STAR_ID [RADIUS]"
+  rejectall | "STAR_ID"
+  reset     | "STAR_ID"
   discard   | "IMAGE"
   commit    | ""
   history   | "STAR_ID"
@@ -108,6 +112,8 @@ pub fn parse(line: Str, take detections: List<Detection> = []) -> Request {
     (:reject, [name, number]) => :reject(parse_name(name), parse_number(number))
     (:chooseall, [id]) => :choose_all(parse_name(id), none)
     (:chooseall, [id, radius]) => :choose_all(parse_name(id), parse_radius(radius))
+    (:rejectall, [id]) => :reject_all(parse_name(id))
+    (:reset, [id]) => :reset(parse_name(id))
     (:discard, [name]) => :discard(parse_name(name))
     (:commit, []) => :commit
     (:history, [id]) => :history(parse_name(id))

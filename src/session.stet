@@ -128,3 +128,20 @@ pub fn Session.choose_all(edit self, id: Name, radius: Radius?) -> List<Outcome>
 
   outcomes
 }
+
+// Returns how many readings the star had.
+pub fn Session.reject_all(edit self, id: Name) -> Int {
+  var count = 0
+  for edit image in @images {
+    if image.matches.reject_holder(id) { count += 1 }
+  }
+
+  count
+}
+
+// Returns how many of the detections were shown as chosen or rejected.
+pub fn Session.reset(edit self, id: Name) -> Int {
+  var count = 0
+  for edit image in @images { count += image.matches.reset(id) }
+  count
+}
