@@ -85,6 +85,11 @@ fn Night.compare(edit self, who: Int, request: Request) {
   @replies.push(expected)
 }
 
+fn Night.compare_rows(edit self, who: Int, request: Request) {
+  @compare(who, request)
+  @compare(who, :fetch(@connections[who].last_cursor, 100))
+}
+
 fn Night.reconnect(edit self, who: Int) {
   Connection { name, student, .. } = @connections[who]
   close(name)
@@ -123,10 +128,7 @@ fn play_night(seed: u64, steps: Int) -> List<Text> {
     }
 
     night.lose_power()
-    for star in sky {
-      night.compare(0, :history(star.id))
-      night.compare(0, :fetch(night.connections[0].last_cursor, 100))
-    }
+    for star in sky { night.compare_rows(0, :history(star.id)) }
   })
 
   night.replies
@@ -134,12 +136,12 @@ fn play_night(seed: u64, steps: Int) -> List<Text> {
 
 test "the server gives the model's replies" (seed: u64) {
   set_time_limit(120s)
-  _ = play_night(seed, 200)
+  _ = play_night(seed, 300)
 }
 
 test "the server gives the model's replies on a long night, which has each kind" {
   set_time_limit(120s)
-  heard = play_night(1, 2_000).join("\n")
+  heard = play_night(1, 3_000).join("\n")
   for code in ["bad", "missing", "exists", "taken", "uncalibrated", "committed", "limit"] {
     expect heard.contains("ERR {code}")
   }
@@ -147,4 +149,34 @@ test "the server gives the model's replies on a long night, which has each kind"
   for part in ["OK images=1", "OK images=3", " chosen\n", " matched\n", "references=4", "left=2"] {
     expect heard.contains(part)
   }
+}
+
+// The nights above commit too often to have long curves, or many decisions about one star.
+test "the server gives the model's replies as a dozen images are worked on together" (seed: u64) {
+  set_time_limit(120s)
+  var rng = random.new(seed)
+  var night = Night {
+    connections: [Connection { name: "ann", student: "ann" }],
+    clock: time.parse("2027-01-07T09:00:00Z") else panic("that's a time"),
+  }
+
+  with_server(catalog: model.catalog_file(), () => {
+    for i in 0..12 {
+      night.compare(0, :upload(Image { ..random_image(edit rng, 0), name: "m{i}" }))
+    }
+
+    for _ in 0..60 {
+      request = random_request(edit rng, night.connections[0], 0)
+      if request is :choose(_, _, _)
+          | :reject(_, _)
+          | :choose_all(_, _)
+          | :reject_all(_)
+          | :reset(_) {
+        night.compare(0, request)
+        night.compare_rows(0, :images)
+        night.compare_rows(0, :curve(pick(edit rng, sky).id))
+        night.compare_rows(0, :varying(pick(edit rng, [1, 200, 1_000]), 1 + rng.below(3)))
+      }
+    }
+  })
 }
