@@ -23,10 +23,12 @@ def make_field():
     return [((i % 400 - 200) / 250 % 360, (i // 400 - 125) / 250) for i in range(FIELD_COUNT)]
 
 
-def write_catalog(path, stars):
+def write_catalog(path, stars, magnitudes=(12,)):
+    """The stars take the magnitudes in turn."""
     with open(path, "w") as file:
         file.write("id,ra,dec,mag,steady\n")
-        file.writelines(f"s{i},{ra},{dec},12,yes\n" for i, (ra, dec) in enumerate(stars))
+        for i, (ra, dec) in enumerate(stars):
+            file.write(f"s{i},{ra},{dec},{magnitudes[i % len(magnitudes)]},yes\n")
 
 
 @contextlib.contextmanager
@@ -66,6 +68,13 @@ class Client:
     def send(self, request):
         self.socket.sendall(f"{request}\n".encode())
         return self.replies.readline().rstrip("\n")
+
+    def send_together(self, requests):
+        """Each has to be accepted."""
+        self.socket.sendall("".join(f"{request}\n" for request in requests).encode())
+        for _ in requests:
+            reply = self.replies.readline()
+            assert reply.startswith("OK"), reply
 
     def fields(self, request):
         reply = self.send(request)
