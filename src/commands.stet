@@ -153,17 +153,17 @@ pub fn Client.run(edit self, request: Request, now: Moment, catalog: Catalog) ->
     }
     :choose_all(id, radius) => {
       check_in_catalog(id, catalog)
-      outcomes = edit_session(edit @session, draft => draft.choose_all(id, radius))
+      outcomes = @session.choose_all(id, radius)
       "OK {rows.outcomes(outcomes)}"
     }
     :reject_all(id) => {
       check_in_catalog(id, catalog)
-      count = edit_session(edit @session, draft => draft.reject_all(id))
+      count = @session.reject_all(id)
       "OK rejected={count}"
     }
     :reset(id) => {
       check_in_catalog(id, catalog)
-      count = edit_session(edit @session, draft => draft.reset(id))
+      count = @session.reset(id)
       "OK reset={count}"
     }
     :discard(name) => {
@@ -206,21 +206,6 @@ fn compute<T: Copy + Owned>(work: pure fn() -> T fails Rejection) -> Frozen<T> {
   }
 
   result else fail listener.EndReason.aborted
-}
-
-// Makes a change to many images. It's made to a copy in `compute`, so if memory runs out partway
-// through, the session is as it was.
-fn edit_session<T: Copy + Owned>(
-  edit session: Session,
-  change: pure fn(edit Session) -> T fails Rejection,
-) -> T {
-  (answer, changed) = compute(() => {
-    var draft = copy session
-    (change(edit draft), draft)
-  }).into_owned()
-
-  session = changed
-  answer
 }
 
 fn short_of_memory() -> Rejection { Rejection(:down, "the server is short of memory") }

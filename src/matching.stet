@@ -26,9 +26,11 @@ pub spec fn is_unrivaled(all: [Candidates], at: Int) -> Bool {
 // What the student has said about a detection.
 pub type Decision = undecided | chosen(Frozen<Star>) | rejected
 
+// A decision copies its Match. The candidates are Frozen, since copying many of them when memory is
+// short would end the connection.
 pub type Match {
   pub readonly detection: Detection,
-  pub readonly candidates: Candidates,
+  pub readonly candidates: Frozen<Candidates>,
   pub readonly is_clear: Bool,
   pub readonly decision: Decision = :undecided,
 }
@@ -82,7 +84,7 @@ pub type Matches { pub readonly all: List<Frozen<Match>>, pub readonly candidate
   }
   // **Ambiguity.** A match is clear exactly when it has no rival, among stars or detections.
   claim every i, each in @all {
-    each.is_clear == is_unrivaled(@all.map(one => one.candidates), i)
+    each.is_clear == is_unrivaled(@all.map(one => one.candidates.value), i)
   }
 
 // Whether these are the matches of just those detections, in order, with nothing decided yet.
@@ -95,7 +97,7 @@ pub spec fn Matches.are_fresh_from(
   @all.size == detections.size and every i, each in @all {
     each.detection == detections[i]
       and each.decision is :undecided
-      and each.candidates == catalog.search(Cone(detections[i].position, radius))
+      and each.candidates.value == catalog.search(Cone(detections[i].position, radius))
   }
 }
 
@@ -207,7 +209,7 @@ pub fn match_detections(
   is_clear = find_clear(candidates)
   all = List.filled_by(detections.size, i => Frozen.of(Match {
     detection: detections[i],
-    candidates: candidates[i],
+    candidates: Frozen.of(candidates[i]),
     is_clear: is_clear[i],
   }))
 

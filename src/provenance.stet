@@ -9,7 +9,7 @@ import ./state { Reading, ReadingKey, State }
 import ./submission
 
 spec fn has_no_rival(image: Image, index: Int) -> Bool {
-  is_unrivaled(image.matches.all.map(each => each.candidates), index)
+  is_unrivaled(image.matches.all.map(each => each.candidates.value), index)
 }
 
 // Whether the student chose this star for a detection, or else it's the only possible match.

@@ -119,6 +119,9 @@ pub fn Session.add(edit self, take image: Image) {
 
 pub fn Session.discard(edit self, name: Name) { _ = @images.remove(@index_of(name)) }
 
+// ## Deciding by star
+// These work in place, where they need next to no memory. A copy of the session would need much.
+
 // Returns each image's outcome.
 pub fn Session.choose_all(edit self, id: Name, radius: Radius?) -> List<Outcome> {
   var outcomes = List<Outcome>()

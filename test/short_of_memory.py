@@ -1,6 +1,7 @@
 #!/usr/bin/env python3
 """Checks that no work is lost when the built server's memory is full."""
 import random
+from concurrent.futures import ThreadPoolExecutor
 
 from harness import FIELD_COUNT, STUDENTS, Client, make_field, running, upload, write_catalog
 
@@ -36,6 +37,9 @@ class Session:
         self.refusals += self.reply.startswith("ERR")
         return self.reply.startswith("OK")
 
+    def close_cursor(self):
+        assert self.is_done(f"CLOSE {self.reply.split()[1].removeprefix('cursor=')}")
+
     def take_step(self, name, field, rng):
         """Returns the images that this step committed."""
         size, roll = rng.choice([3, 500, 2_000, 20_000]), rng.random()
@@ -45,7 +49,7 @@ class Session:
                 self.images[name] = size
         elif roll < 0.9:
             if self.is_done(f"MATCHES {rng.choice(list(self.images))}"):
-                assert self.is_done(f"CLOSE {self.reply.split()[1].removeprefix('cursor=')}")
+                self.close_cursor()
         elif roll < 0.98:
             assert self.is_done(f"CHOOSE {rng.choice(list(self.images))} 1 s0")
         elif self.is_done("COMMIT"):
@@ -67,8 +71,68 @@ def check_random_requests(field):
     return committed
 
 
+def work_on_night(session):
+    """Leaves its cursors open, which fills memory further than uploads can."""
+    rejected = 0
+    for _ in range(4):
+        session.is_done("VARYING 1 1")
+        if session.is_done("REJECTALL s0"):
+            assert session.reply == f"OK rejected={1 - rejected}"
+            rejected = 1
+        if session.is_done("CHOOSEALL s0"):
+            assert session.reply == f"OK chosen=0 held={1 - rejected} crowded=0 absent={rejected}"
+        if session.is_done("CURVE s0"):
+            assert session.reply.endswith(f" total={1 - rejected}")
+            session.close_cursor()
+        if session.is_done("RESET s0"):
+            assert session.reply == f"OK reset={rejected}"
+            rejected = 0
+        session.is_done("MATCHES deep")
+
+
+def check_whole_nights(field):
+    """A command for a whole night is either done in full, or refused with nothing changed."""
+    slip = Session("ann")
+    rejections = [f"REJECT crowded {i + 1}" for i in range(FIELD_COUNT)]
+    slip.client.send_together([upload("crowded", field[:1] * FIELD_COUNT, radius=15)] + rejections)
+
+    request, sessions = upload("deep", field), []
+    while (session := Session(STUDENTS[1 + len(sessions) % 3])).is_done(request):
+        sessions.append(session)
+    with ThreadPoolExecutor(len(sessions)) as pool:
+        list(pool.map(work_on_night, sessions))
+    assert sum(session.refusals for session in sessions) > 0
+
+    left = 0 if slip.is_done("RESET s0") else FIELD_COUNT
+    for session in sessions:
+        assert session.is_done("DISCARD deep")
+    assert slip.client.send("RESET s0") == f"OK reset={left}"
+
+
+def check_most_candidates(field):
+    """Deciding a detection takes next to no memory, even if the whole catalog is its candidates."""
+    client = Client("ann")
+    assert client.fields(upload("wide", field[:1], radius=648000))["ambiguous"] == "1"
+
+    # Small uploads fill memory further than large ones.
+    others = [Session(student) for student in STUDENTS for _ in range(3)]
+    assert not all(other.is_done(upload(f"m{i}", field[:5_000])) for other in others for i in range(20))
+
+    assert client.send("CHOOSEALL s0") == "OK chosen=1 held=0 crowded=0 absent=0"
+    assert client.send("REJECTALL s0") == "OK rejected=1"
+    assert client.send("RESET s0") == "OK reset=1"
+    client.send_together(["CHOOSE wide 1 s0", "REJECT wide 1"])
+
+
 def main():
     field = make_field()
+    write_catalog("varying.csv", field, magnitudes=[11, 13])
+    with running("varying.csv", STET_MEMORY=MEMORY):
+        check_whole_nights(field)
+    write_catalog("dense.csv", field * 5)
+    with running("dense.csv", STET_MEMORY="400M"):
+        check_most_candidates(field)
+
     write_catalog("field.csv", field)
     with running("field.csv", STET_MEMORY=MEMORY):
         check_largest_commit(field)

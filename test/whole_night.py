@@ -5,6 +5,8 @@ import time
 
 from harness import FIELD_COUNT, Client, make_field, running, upload, write_catalog
 
+REJECT_EACH = [f"REJECT m0 {i + 1}" for i in range(FIELD_COUNT)]
+
 
 class Night:
     def __init__(self, images, radius=2):
@@ -59,8 +61,14 @@ def check_most_candidates(stars):
 
     night = Night([[(0, 0)] * FIELD_COUNT], radius=15)
     night.check(f"CHOOSEALL s{stars.index((0, 0.004))} 1", "chosen=0 held=0 crowded=0 absent=1")
-    rejections = [f"REJECT m0 {i + 1}" for i in range(FIELD_COUNT)]
-    night.check(f"RESET {star}", f"reset={FIELD_COUNT}", setup=rejections)
+    night.check(f"RESET {star}", f"reset={FIELD_COUNT}", setup=REJECT_EACH)
+
+
+def check_quickest_upload():
+    """With one star in the catalog, there's hardly any searching to do."""
+    night = Night([[(0, 0)] * FIELD_COUNT])
+    night.check("CHOOSEALL s0 0", "chosen=0 held=0 crowded=0 absent=1")
+    night.check("RESET s0", f"reset={FIELD_COUNT}", setup=REJECT_EACH)
 
 
 def main():
@@ -72,6 +80,10 @@ def main():
         check_most_stars(field)
         check_most_images(stars)
         check_most_candidates(stars)
+
+    write_catalog("one.csv", [(0, 0.0001)])
+    with running("one.csv"):
+        check_quickest_upload()
 
 
 if __name__ == "__main__":
