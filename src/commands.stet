@@ -80,7 +80,8 @@ pub fn Client.run(edit self, request: Request, now: Moment, catalog: Catalog) ->
     } or image.taken - now <= 10m
   }
 
-  // **Decisions.** A detection is decided only by a request that names it, and as that one says.
+  // **Decisions.** A detection is decided only by a request that names it or one of its
+  // candidates, and as that one says.
   claim if succeeds and request is :choose(name, number, id) {
     @session.decision(name, number - 1) is some(:chosen(star))
       and star.id == id
@@ -90,6 +91,24 @@ pub fn Client.run(edit self, request: Request, now: Moment, catalog: Catalog) ->
   claim if succeeds and request is :reject(name, number) {
     @session.decision(name, number - 1) is some(:rejected)
       and @session.differs_only_in_decision(old @session, name, number - 1)
+  }
+
+  claim if succeeds and request is :choose_all(id, radius) {
+    @session.has_same_images(old @session) and every i, was in (old @session).images {
+      @session.images[i].matches.follow_choose_all(was.matches, id, radius)
+    }
+  }
+
+  claim if succeeds and request is :reject_all(id) {
+    @session.has_same_images(old @session) and every i, was in (old @session).images {
+      @session.images[i].matches.follow_reject_all(was.matches, id)
+    }
+  }
+
+  claim if succeeds and request is :reset(id) {
+    @session.has_same_images(old @session) and every i, was in (old @session).images {
+      @session.images[i].matches.follow_reset(was.matches, id)
+    }
   }
 
   claim if succeeds and request is :discard(name) {

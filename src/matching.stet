@@ -59,14 +59,21 @@ pub fn Match.accepted_star(self) -> Frozen<Star>? {
 
 fn Match.holds(self, id: Str) -> Bool { @accepted_star() is some(star) and star.id == id }
 
+// Whether it's still ambiguous, and has this star as a candidate within the radius, if there is
+// one.
 fn Match.is_contender(self, id: Str, radius: Radius?) -> Bool {
-  if @status() is not :ambiguous { return false }
-  @candidates.any(
-    star => star.id == id and match radius {
-      some(limit) => @detection.position.separation(star.position) <= limit
-      none => true
-    }
-  )
+  claim result
+    == (@decision is :undecided and not @is_clear and any star in @candidates {
+      star.id == id
+        and if radius is some(limit) { @detection.position.separation(star.position) <= limit }
+    })
+
+  @status() is :ambiguous and @candidates.any(star => star.id == id and @is_within(radius, star))
+}
+
+fn Match.is_within(self, radius: Radius?, star: Star) -> Bool {
+  limit = radius else return true
+  @detection.position.separation(star.position) <= limit
 }
 
 // ## One image
@@ -162,10 +169,49 @@ fn Matches.check_exists(self, index: Int) {
 
 // ## Deciding by star
 
+spec fn Matches.differ_only_in_decisions(self, before: Matches) -> Bool {
+  @all.size == before.all.size and every i, each in @all {
+    each.detection == before.all[i].detection
+      and each.candidates == before.all[i].candidates
+      and each.is_clear == before.all[i].is_clear
+  }
+}
+
+// The star goes to its sole contender, unless a detection had it. Nothing else changes.
+pub spec fn Matches.follow_choose_all(self, before: Matches, id: Str, radius: Radius?) -> Bool {
+  @differ_only_in_decisions(before) and every i, was in before.all {
+    is_sole_contender = every j, other in before.all {
+      not other.holds(id) and other.is_contender(id, radius) == (j == i)
+    }
+
+    if is_sole_contender {
+      @all[i].decision is :chosen(star) and star.id == id
+    } else {
+      @all[i].decision == was.decision
+    }
+  }
+}
+
+// The detection that had the star is rejected. Nothing else changes.
+pub spec fn Matches.follow_reject_all(self, before: Matches, id: Str) -> Bool {
+  @differ_only_in_decisions(before) and every i, was in before.all {
+    @all[i].decision == if was.holds(id) { :rejected } else { was.decision }
+  }
+}
+
+// The detections that have the star as a candidate are undecided. Nothing else changes.
+pub spec fn Matches.follow_reset(self, before: Matches, id: Str) -> Bool {
+  @differ_only_in_decisions(before) and every i, was in before.all {
+    @all[i].decision == if includes(was.candidates, id) { :undecided } else { was.decision }
+  }
+}
+
 // What `choose_sole_contender` found.
 pub type Outcome = chosen | held | crowded | absent
 
 pub fn Matches.choose_sole_contender(edit self, id: Str, radius: Radius?) -> Outcome {
+  claim succeeds and @follow_choose_all(old self, id, radius)
+
   if @find_holder(id) is not none { return :held }
   index = @all.find_where(each => each.is_contender(id, radius)) else return :absent
   if @all[index + 1..].any(each => each.is_contender(id, radius)) { return :crowded }
@@ -175,6 +221,8 @@ pub fn Matches.choose_sole_contender(edit self, id: Str, radius: Radius?) -> Out
 
 // Returns whether a detection had the star.
 pub fn Matches.reject_holder(edit self, id: Str) -> Bool {
+  claim succeeds and @follow_reject_all(old self, id)
+
   index = @find_holder(id) else return false
   @reject(index)
   true
@@ -183,6 +231,8 @@ pub fn Matches.reject_holder(edit self, id: Str) -> Bool {
 // Forgets what was decided about each detection that has the star as a candidate. Returns how many
 // of them were shown as chosen or rejected, which leaves out a clear match that was chosen.
 pub fn Matches.reset(edit self, id: Str) -> Int {
+  claim @follow_reset(old self, id)
+
   var count = 0
   for index in 0..@all.size {
     each = @all[index]

@@ -67,6 +67,12 @@ pub spec fn Session.differs_only_in_decision(
   }
 }
 
+pub spec fn Session.has_same_images(self, before: Session) -> Bool {
+  @images.size == before.images.size and every i, image in @images {
+    image.name == before.images[i].name and image.taken == before.images[i].taken
+  }
+}
+
 pub fn Session.new() -> Session { Session {} }
 
 pub fn Session.image(self, name: Name) -> read Image { @images[@index_of(name)] }
@@ -124,6 +130,10 @@ pub fn Session.discard(edit self, name: Name) { _ = @images.remove(@index_of(nam
 
 // Returns each image's outcome.
 pub fn Session.choose_all(edit self, id: Name, radius: Radius?) -> List<Outcome> {
+  claim succeeds and @has_same_images(old self) and every i, was in old @images {
+    @images[i].matches.follow_choose_all(was.matches, id, radius)
+  }
+
   var outcomes = List<Outcome>()
   for edit image in @images {
     outcomes.push(image.matches.choose_sole_contender(id, radius))
@@ -134,6 +144,10 @@ pub fn Session.choose_all(edit self, id: Name, radius: Radius?) -> List<Outcome>
 
 // Returns how many readings the star had.
 pub fn Session.reject_all(edit self, id: Name) -> Int {
+  claim succeeds
+    and @has_same_images(old self)
+    and every i, was in old @images { @images[i].matches.follow_reject_all(was.matches, id) }
+
   var count = 0
   for edit image in @images {
     if image.matches.reject_holder(id) { count += 1 }
@@ -144,6 +158,9 @@ pub fn Session.reject_all(edit self, id: Name) -> Int {
 
 // Returns how many of the detections were shown as chosen or rejected.
 pub fn Session.reset(edit self, id: Name) -> Int {
+  claim @has_same_images(old self)
+    and every i, was in old @images { @images[i].matches.follow_reset(was.matches, id) }
+
   var count = 0
   for edit image in @images { count += image.matches.reset(id) }
   count
