@@ -125,6 +125,9 @@ pub fn Client.run(edit self, request: Request, now: Moment, catalog: Catalog) ->
       | :commit
     or identical(@session, old @session)
 
+  // **Curves.** A curve is of the star that was asked for, in this session.
+  claim before curves.curve(shown, id) { request == :curve(id) and identical(shown, old @session) }
+
   // **Refusals.** A refused request leaves the session and the cursors as they were.
   claim if fails { identical(self, old self) }
   claim if fails { Database.change never returned _ }

@@ -8,6 +8,13 @@ pub data Point { taken: Moment, image: Name, index: Size, magnitude: Calibrated?
 
 // Returns the star's readings, oldest first, and then by the image's name.
 pub fn curve(session: Session, id: Name) -> List<Point> {
+  claim is_permutation(result, session.images.filter_map(image => point_in(image, id)))
+
+  // No reading is shown twice.
+  claim every i, point in result {
+    every j in 0..i { result[j].image != point.image }
+  }
+
   var points = session.images.filter_map(image => point_in(image, id))
   points.sort_by(point => (point.taken, point.image[..]))
   points

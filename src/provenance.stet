@@ -2,8 +2,9 @@
 // from. It doesn't use `is_clear` or `accepted_star`, or a mistake in those would change the rule
 // along with the code. Nothing calls this code.
 import ./calibration
+import ./curves { Point }
 import ./matching { is_unrivaled }
-import ./session { Image }
+import ./session { Image, Session }
 import ./stars { Name }
 import ./state { Reading, ReadingKey, State }
 import ./submission
@@ -57,4 +58,35 @@ pub fn commit_images(edit state: State, student: Name, images: [Image]) {
   }
 
   state.commit(student, images.map(image => submission.submit(image)))
+}
+
+// Returns a star's curve, as it was just before the commit.
+pub fn preview_and_commit(
+  edit state: State,
+  student: Name,
+  session: Session,
+  id: Name,
+) -> List<Point> {
+  // **Curves.** The commit adds each point to the star's history, with the same magnitude.
+  claim if succeeds {
+    every point in result {
+      state.readings.row((id, point.taken, student, point.image)) is some(saved)
+        and saved.commit_number == (old state).commit_count + 1
+        and point.magnitude == saved.magnitude
+        and point.was_chosen == saved.was_chosen
+    }
+  }
+
+  // It adds nothing else to that history.
+  claim if succeeds {
+    every key: ReadingKey {
+      if key.0 == id and state.readings.row(key) != (old state).readings.row(key) {
+        any point in result { key == (id, point.taken, student, point.image) }
+      }
+    }
+  }
+
+  points = curves.curve(session, id)
+  state.commit(student, session.images.map(image => submission.submit(image)))
+  points
 }

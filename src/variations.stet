@@ -65,12 +65,48 @@ fn Series.variation(self, run: Int) -> Variation {
   }
 }
 
-// `listed` is the catalog's magnitude.
+// Whether the readings from `start` to before `end` are a run. `listed` is the catalog's magnitude.
+spec fn is_run(magnitudes: [Int], start: Int, end: Int, listed: Int, threshold: Int) -> Bool {
+  0 <= start <= end <= magnitudes.size
+    and (every i in start..end { magnitudes[i] <= listed - threshold }
+      or every i in start..end { magnitudes[i] >= listed + threshold })
+}
+
 fn longest_run(magnitudes: [Int], listed: Int, threshold: Int) -> Int {
+  // **Runs.** There's a run of this length, and none that's longer.
+  claim any start: Int { is_run(magnitudes, start, start + result, listed, threshold) }
+  claim every start: Int {
+    every end: Int {
+      if is_run(magnitudes, start, end, listed, threshold) { end - start <= result }
+    }
+  }
+
   var longest = 0, brighter = 0, fainter = 0
-  for magnitude in magnitudes {
+  spec var longest_start = 0
+  for at, magnitude in magnitudes {
+    // `brighter` and `fainter` are the lengths of the runs that end here.
+    invariant 0 <= brighter <= at and 0 <= fainter <= at
+    invariant every i in at - brighter..at { magnitudes[i] <= listed - threshold }
+    invariant every i in at - fainter..at { magnitudes[i] >= listed + threshold }
+    invariant brighter == at or magnitudes[at - brighter - 1] > listed - threshold
+    invariant fainter == at or magnitudes[at - fainter - 1] < listed + threshold
+    invariant is_run(magnitudes, longest_start, longest_start + longest, listed, threshold)
+    invariant every start: Int {
+      every end: Int {
+        if end <= at and is_run(magnitudes, start, end, listed, threshold) {
+          end - start <= longest
+        }
+      }
+    }
+
     brighter = if listed - magnitude >= threshold { brighter + 1 } else { 0 }
     fainter = if magnitude - listed >= threshold { fainter + 1 } else { 0 }
+    spec longest_start = if max(brighter, fainter) > longest {
+      at + 1 - max(brighter, fainter)
+    } else {
+      longest_start
+    }
+
     longest = max(longest, max(brighter, fainter))
   }
 
