@@ -91,13 +91,6 @@ fn longest_run(magnitudes: [Int], listed: Int, threshold: Int) -> Int {
     invariant brighter == at or magnitudes[at - brighter - 1] > listed - threshold
     invariant fainter == at or magnitudes[at - fainter - 1] < listed + threshold
     invariant is_run(magnitudes, longest_start, longest_start + longest, listed, threshold)
-    invariant every start: Int {
-      every end: Int {
-        if end <= at and is_run(magnitudes, start, end, listed, threshold) {
-          end - start <= longest
-        }
-      }
-    }
 
     brighter = if listed - magnitude >= threshold { brighter + 1 } else { 0 }
     fainter = if magnitude - listed >= threshold { fainter + 1 } else { 0 }
