@@ -30,7 +30,7 @@ None.
 - The name of a star, an image or a student is 1 to 64 visible ASCII characters, and its case matters. A command's case doesn't, and blank lines after the login are ignored.
 - Right ascension is from 0 to 360, and a magnitude is from -50 to 50. Input is rounded to 9 places for degrees and 3 for arcseconds and magnitudes. Times are RFC 3339, and are cut to milliseconds.
 - A cone includes its edge, with about a microarcsecond to spare. Stars that show the same separation are listed by id.
-- With an even number of references, the offset is halfway between the middle two, rounded down.
+- With an even number of references, the offset is halfway between the middle two, rounded down. `VARYING` finds a median in the same way.
 - Rejecting a detection doesn't make its rival's match clear. The rival still has to be chosen.
 - A clear match is marked `matched` even if it was chosen, as when it's brought back after a rejection.
 - A rejected detection isn't a contender, so `CHOOSEALL` can give its star to the one rival that's left, even after `REJECTALL`.

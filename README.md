@@ -73,16 +73,51 @@ You may pick any match radius. But **one that's smaller than the error in your p
 
 If a `COMMIT` gets `ERR unsure` or no reply, it's safe to send it again, or to upload again. An image that was saved gets `ERR committed`.
 
+## Working on a whole night
+`CURVE`, `VARYING`, `CHOOSEALL`, `REJECTALL` and `RESET` cover all the images that are now in the session, and don't affect later uploads. A star that isn't in the catalog gets `ERR missing`, but finding nothing isn't an error.
+
+- A star's *readings* are its matched and chosen detections, oldest first, and then by image name. A curve shows `-` for the magnitude if the image can't be calibrated.
+- A *run* is consecutive readings that are all brighter, or all fainter, than the catalog by at least the threshold (0.2 by default). `VARYING` skips uncalibrated images altogether, and neither they nor images that lack the star break a run. A row's count and its last three magnitudes cover all of the star's calibrated readings. Steady stars are listed too.
+- An image's *contenders* are its still ambiguous detections that have the star as a candidate. With a radius, the separation that's shown must also be at most that. `CHOOSEALL` counts an image as `held` if a detection already has the star. Otherwise it's `chosen` if there's one contender, `crowded` if there are several, and `absent` if there are none. **A sole contender gets the star even if it's nearer to another,** so give a radius if only one of a pair may have been detected.
+
+sample/whole_night.txt can be sent in place of sample/night.txt above. It uploads three images of mira and the close pair twin-a and twin-b, and only n3 has a detection of twin-b. Here are the rest of its requests, with their replies:
+
+    CURVE mira              OK cursor=1 total=3
+    FETCH 1                 OK rows=3 left=0
+                            2027-01-06T22:01:00.000Z 13.200 n1 4 matched
+                            2027-01-06T22:02:00.000Z 13.500 n2 4 matched
+                            2027-01-06T22:03:00.000Z 13.300 n3 4 matched
+    VARYING                 OK cursor=2 total=1
+    FETCH 2                 OK rows=1 left=0
+                            mira 13.000 3 3 13.200 13.300 13.500
+    CHOOSEALL twin-b        OK chosen=2 held=0 crowded=1 absent=0
+    RESET twin-b            OK reset=2
+    CHOOSEALL twin-a 0.8    OK chosen=3 held=0 crowded=0 absent=0
+    CHOOSEALL twin-b        OK chosen=1 held=0 crowded=0 absent=2
+    REJECTALL ref-1         OK rejected=3
+    COMMIT                  ERR uncalibrated n1 has fewer than 3 reference stars
+    RESET ref-1             OK reset=3
+    COMMIT                  OK images=3 readings=16 undecided=0
+    QUIT                    BYE
+
+Each `RESET` undoes a slip. The first `CHOOSEALL` gave twin-a's detections to twin-b, and `REJECTALL` left too few references.
+
 ## What's proved
 The numbers are those of the rules in NOTES.md.
 
 1. **Searches.** The band index finds exactly the stars that a full scan finds, for every catalog and cone. Both use the same test of distance, on integer coordinates. That those agree with angles on the sky is only tested, against the haversine formula, including at the poles and the wrap, and at the edge of a cone of any size.
 2. **One each.** Within one image, no star receives two detections, whatever is chosen or rejected.
-3. **Choices.** An upload's candidates are what a search finds around its own detections, at its own radius, and none starts out decided. Only `CHOOSE` and `REJECT` decide a detection, and only the one that they name. A commit adds to the histories exactly the clear matches that aren't rejected and the chosen ones, each to its own star. Each has its measured magnitude plus the offset, and is stored as chosen exactly if it was ambiguous.
+3. **Choices.** An upload's candidates are what a search finds around its own detections, at its own radius, and none starts out decided. `CHOOSE` and `REJECT` decide only the detection that they name, and the only other requests that change a decision are those in 9 and 11. A commit adds to the histories exactly the clear matches that aren't rejected and the chosen ones, each to its own star. Each has its measured magnitude plus the offset, and is stored as chosen exactly if it was ambiguous.
 4. **Offsets.** Each clear match to a steady star has exactly one vote unless it's rejected, and nothing else has any. The offset is a median of the votes, so if most of them agree to within a range, it's in that range.
 5. **Privacy.** No request but `COMMIT` writes to the store. The compiler checks that a request uses no other shared state, no file and no connection. An upload does ask how full memory is. That the replies don't otherwise depend on another connection's uncommitted work is only tested.
 6. **Commits.** `COMMIT` passes all of the session's images and no others to one change of the store, under the name that the login's token check gave. It's confirmed, and the session is emptied, exactly when the store confirms that change. The histories refuse it exactly when an image would be added twice, or the student's count of readings would go over the quota. No change alters or removes an earlier reading. That the store saves a change whole or not at all, and keeps it through a crash, is only tested.
 7. **Times.** No image enters a session with a time more than 10 minutes after the clock reading that its request is given. That this is the server's clock once `END` has arrived, and that every other time is accepted, is only tested.
+8. The rule on spaces in the catalog is only tested.
+9. **Choosing by star.** In each image where no detection has the star, `CHOOSEALL` gives it to the sole contender, if there is one. It changes nothing else, so no clear match, choice, rejection or offset.
+10. **Curves.** A star's curve has each reading that a successful commit would then add to its history, just once and with the same magnitude and mark, and has no others. Its order, and what it shows when an image can't be calibrated, are only tested.
+11. **Rejecting and resetting by star.** `REJECTALL` rejects exactly the detections that have the star, and `RESET` leaves undecided all those that have it as a candidate. Neither changes any other detection.
+
+For `VARYING`, it's proved that the longest run in a list of magnitudes is measured correctly. Gathering each star's magnitudes, choosing which stars to list and the rest of a row are only tested.
 
 It's also proved that a refused request leaves the session and the cursors as they were, and that the store confirmed no change for it. After `ERR unsure`, the store may have saved one all the same.
 
@@ -94,6 +129,7 @@ That readings are only ever added along with a new image is also checked at run 
 The rest is only tested. That includes reading the catalog and the requests, checking tokens, that a valid request is accepted, the rows, order and counts in replies, cursors, scatter, which stars are listed as changed, whether a failed commit gets `ERR down` or `ERR unsure`, timeouts and a session's quotas.
 
 - src/nights.tests sends random requests from three connections, with power losses and jumps of the clock between them, and compares each reply with that of the plain model in src/model.tests.
+- src/whole_night.tests has examples of the five commands for a whole night.
 - src/privacy.tests plays a night with and without one student's uncommitted work, including refused commits, and compares every byte that the others are sent. It doesn't cover how long a reply takes, or a server that's short of memory.
 - src/main.tests commits through crashes, power losses and a bad disk, including with a retry and with two students at once.
 - src/limits.tests tries the protocol's limits from both sides.
@@ -101,5 +137,6 @@ The rest is only tested. That includes reading the catalog and the requests, che
 - src/future.tests tries times on both sides of the 10 minutes, and a clock that's set back.
 - src/pipelining.tests sends whole nights before reading any reply.
 - test/full_size.py runs the built server on a million stars and the largest sessions, and when it's short of memory.
-- test/short_of_memory.py sends it random requests while its memory is full. No test runs out of memory once a commit has begun to be written.
+- test/whole_night.py checks that on the largest sessions, none of those five commands takes longer than the uploads did. That doesn't count fetching the rows.
+- test/short_of_memory.py sends it random requests, and those five commands, while its memory is full. No test runs out of memory once a commit has begun to be written.
 - test/strangers.py fills it with connections that have no token, and test/wide_radius.py sends it the slowest uploads.
