@@ -1,7 +1,9 @@
 # Notes
 
 ## Open questions about the spec
-None.
+The ticket has `RESTORE` bring back *every* detection that had the star, which in two cases would break rule 2. Rule 2 is kept, so are these the right detections to leave out?
+- Another detection in that image has been given the star since. Today it keeps the star, and nothing comes back in that image.
+- Several rejected detections in one image each had the star in turn. Today the one that had it last comes back, so `RESTORE` always undoes a `REJECTALL` that was just sent.
 
 ## Rules that must always hold
 1. A search finds the same stars as a full scan, even at the poles and where right ascension wraps around.
@@ -15,6 +17,7 @@ None.
 9. `CHOOSEALL` decides only a detection that's its image's sole contender. It never overrides a clear match, a choice or a rejection, and never moves an offset.
 10. A star's curve shows exactly the readings, with the same magnitudes, that a successful commit at that moment would add to its history.
 11. `REJECTALL` and `RESET` change only detections that have the named star as a candidate.
+12. `RESTORE` changes only rejected detections, and gives one no star but the one that it had when I rejected it.
 
 ## Other rules
 - A detection is ambiguous if it has several stars within the match radius, or if its only star is also within the radius of another detection in that image. Being much the nearest doesn't settle it.
@@ -34,6 +37,8 @@ None.
 - Rejecting a detection doesn't make its rival's match clear. The rival still has to be chosen.
 - A clear match is marked `matched` even if it was chosen, as when it's brought back after a rejection.
 - A rejected detection isn't a contender, so `CHOOSEALL` can give its star to the one rival that's left, even after `REJECTALL`.
+- A rejection remembers the star that the detection had, if it had one, until `CHOOSE`, `RESET` or `RESTORE` ends it. Rejecting it again changes nothing.
+- A detection that `RESTORE` leaves out because of rule 2 isn't counted, and isn't an error. It stays rejected and still remembers its star, so a later `RESTORE` can bring it back.
 - `CHOOSEALL`'s radius has the same range and rounding as a match radius. One that's wider than an upload's adds no candidates.
 - One bad line refuses a whole upload. One bad row or repeated id in the catalog stops the server from starting, with exit code 2.
 - In the catalog, tabs count as spaces, and those just inside a pair of quotes are ignored too. A space outside the quotes stops the server. Blank rows and spare columns are skipped.
@@ -44,7 +49,7 @@ None.
 - A connection is closed after a minute of silence before its login, or an hour after. A request has five minutes to arrive.
 - A student can send 16 MiB of requests before reading a reply. A connection is closed if a reply can't be sent for a minute.
 - A session holds 1,000 images, 100,000 detections and 500,000 candidates. A connection has 8 cursors, and a page has up to 10,000 rows. A student has 8 connections, and can commit 2,000,000 readings in all. A request gets 30 seconds of processor time.
-- On the largest session, none of `CURVE`, `VARYING`, `CHOOSEALL`, `REJECTALL` and `RESET` takes longer than uploading it did.
+- On the largest session, none of `CURVE`, `VARYING`, `CHOOSEALL`, `REJECTALL`, `RESET` and `RESTORE` takes longer than uploading it did.
 - Students have no share of memory. One student's eight connections can hold over a gigabyte, and the largest histories take 0.5 GB each. On a small server that gets others' uploads and commits refused.
 - It isn't private that someone has a large session. `ERR down` or a slow reply can show that others have uploaded a lot, though not who or what.
 - If memory runs short while a request is being worked out, it gets `ERR down` and the session is kept. A commit that had begun to be written gets `ERR unsure` instead. Uploads are refused once memory is 70% full. Near that point, reading a large upload or fetching a large page may close the connection.
