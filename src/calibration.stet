@@ -15,7 +15,7 @@ pub fn Calibration.apply(self, measured: Measured) -> Calibrated { measured + @o
 
 // No choice makes a match clear.
 spec fn is_reference(each: Match) -> Bool {
-  each.is_clear and each.candidates[0].is_steady and each.decision is not :rejected
+  each.is_clear and each.candidates[0].is_steady and each.decision is not :rejected(_, _)
 }
 
 spec fn references(matches: Matches) -> [Match] { matches.all.filter(each => is_reference(each)) }

@@ -89,7 +89,7 @@ pub fn Client.run(edit self, request: Request, now: Moment, catalog: Catalog) ->
   }
 
   claim if succeeds and request is :reject(name, number) {
-    @session.decision(name, number - 1) is some(:rejected)
+    @session.decision(name, number - 1) is some(:rejected(_, _))
       and @session.differs_only_in_decision(old @session, name, number - 1)
   }
 
@@ -121,6 +121,7 @@ pub fn Client.run(edit self, request: Request, now: Moment, catalog: Catalog) ->
       | :choose_all(_, _)
       | :reject_all(_)
       | :reset(_)
+      | :restore(_)
       | :discard(_)
       | :commit
     or identical(@session, old @session)
@@ -187,6 +188,11 @@ pub fn Client.run(edit self, request: Request, now: Moment, catalog: Catalog) ->
       check_in_catalog(id, catalog)
       count = @session.reset(id)
       "OK reset={count}"
+    }
+    :restore(id) => {
+      check_in_catalog(id, catalog)
+      count = @session.restore(id)
+      "OK restored={count}"
     }
     :discard(name) => {
       @session.discard(name)

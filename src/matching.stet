@@ -23,8 +23,9 @@ pub spec fn is_unrivaled(all: [Candidates], at: Int) -> Bool {
 
 // ## One detection
 
-// What the student has said about a detection.
-pub type Decision = undecided | chosen(Frozen<Star>) | rejected
+// What the student has said about a detection. A rejection has the star that it took away, if any.
+// An image's rejections are numbered by `turn`, in the order that they were made.
+pub type Decision = undecided | chosen(Frozen<Star>) | rejected(had: Frozen<Star>?, turn: Int)
 
 // A decision copies its Match. The candidates are Frozen, since copying many of them when memory is
 // short would end the connection.
@@ -41,7 +42,7 @@ pub type Status = matched | chosen | ambiguous | unmatched | rejected
 
 pub fn Match.status(self) -> Status {
   match @decision {
-    :rejected => :rejected
+    :rejected(_, _) => :rejected
     _ if @is_clear => :matched
     :chosen(_) => :chosen
     :undecided => if @candidates.is_empty() { :unmatched } else { :ambiguous }
@@ -53,11 +54,16 @@ pub fn Match.accepted_star(self) -> Frozen<Star>? {
   match @decision {
     :undecided => if @is_clear { @candidates[0] } else { none }
     :chosen(star) => star
-    :rejected => none
+    :rejected(_, _) => none
   }
 }
 
 fn Match.holds(self, id: Str) -> Bool { @accepted_star() is some(star) and star.id == id }
+
+// Returns the turn of its rejection, if it's rejected and had this star until then.
+fn Match.lost_at(self, id: Str) -> Int? {
+  if @decision is :rejected(some(star), turn) and star.id == id { turn } else { none }
+}
 
 // Whether it's still ambiguous, and has this star as a candidate within the radius, if there is
 // one.
@@ -80,7 +86,11 @@ fn Match.is_within(self, radius: Radius?, star: Star) -> Bool {
 
 // A Frozen isn't charged to its connection, which would be stopped for its size if memory ran
 // short.
-pub type Matches { pub readonly all: List<Frozen<Match>>, pub readonly candidate_count: Int }
+pub type Matches {
+  pub readonly all: List<Frozen<Match>>,
+  pub readonly candidate_count: Int,
+  last_turn: Int = 0,
+}
   // **One each.** Within one image, no star receives two detections.
   claim every i, first in @all {
     every j, second in @all {
@@ -137,17 +147,19 @@ pub fn Matches.choose(edit self, index: Int, id: Str) {
   @all[index].edit_value(each => each.decision = :chosen(star))
 }
 
-// Leaves a detection out of the calibration and the commit, until a star is chosen for it.
+// Leaves a detection out of the calibration and the commit, until it's chosen, reset or restored.
 pub fn Matches.reject(edit self, index: Int) {
   claim succeeds == (0 <= index < old @all.size)
   claim if succeeds {
-    @all[index].decision is :rejected and differ_only_in_decision(@all, old @all, index)
+    @all[index].decision is :rejected(_, _) and differ_only_in_decision(@all, old @all, index)
   }
 
   claim if fails { identical(self, old self) }
 
   @check_exists(index)
-  @all[index].edit_value(each => each.decision = :rejected)
+  if @all[index].decision is :rejected(_, _) { return }
+  @last_turn += 1
+  @all[index].edit_value(each => each.decision = :rejected(each.accepted_star(), @last_turn))
 }
 
 pub spec fn differ_only_in_decision(
@@ -195,7 +207,11 @@ pub spec fn Matches.follow_choose_all(self, before: Matches, id: Str, radius: Ra
 // The detection that had the star is rejected. Nothing else changes.
 pub spec fn Matches.follow_reject_all(self, before: Matches, id: Str) -> Bool {
   @differ_only_in_decisions(before) and every i, was in before.all {
-    @all[i].decision == if was.holds(id) { :rejected } else { was.decision }
+    if was.holds(id) {
+      @all[i].decision is :rejected(_, _)
+    } else {
+      @all[i].decision == was.decision
+    }
   }
 }
 
@@ -226,6 +242,27 @@ pub fn Matches.reject_holder(edit self, id: Str) -> Bool {
   index = @find_holder(id) else return false
   @reject(index)
   true
+}
+
+// Gives the star back to the rejected detection that had it last, unless another has it now.
+// Returns whether one came back.
+pub fn Matches.restore(edit self, id: Str) -> Bool {
+  if @find_holder(id) is not none { return false }
+  index = @find_last_holder(id) else return false
+  @choose(index, id)
+  true
+}
+
+fn Matches.find_last_holder(self, id: Str) -> Size? {
+  var found: Size? = none, latest = 0
+  for index, each in @all {
+    if each.lost_at(id) is some(turn) and turn > latest {
+      found = index
+      latest = turn
+    }
+  }
+
+  found
 }
 
 // Forgets what was decided about each detection that has the star as a candidate. Returns how many

@@ -17,6 +17,7 @@ const secret_work: List<(Text, Text)> = [
   ("CHOOSEALL twin-b", "OK chosen=1"),
   ("REJECTALL ref-1", "OK rejected=2"),
   ("RESET ref-1", "OK reset=2"),
+  ("RESTORE mira", "OK restored=1"),
   ("DISCARD spare", "OK"),
   ("MATCHES nova", "OK cursor=1"),
   ("FETCH 1 1", "OK rows=1"),
@@ -40,6 +41,7 @@ const about_an_image: List<Text> = [
   "REJECT nova 4",
   "CHOOSEALL twin-b",
   "REJECTALL twin-a",
+  "RESTORE mira",
   "RESET twin-b",
   "DISCARD nova",
 ]

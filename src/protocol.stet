@@ -27,6 +27,7 @@ pub type Request =
   | choose_all(star: Name, radius: Radius?)
   | reject_all(star: Name)
   | reset(star: Name)
+  | restore(star: Name)
   | discard(image: Name)
   | commit
   | history(star: Name)
@@ -50,6 +51,7 @@ table Verb  | arguments: Str {
   chooseall | "STAR_ID [RADIUS]"
   rejectall | "STAR_ID"
   reset     | "STAR_ID"
+  restore   | "STAR_ID"
   discard   | "IMAGE"
   commit    | ""
   history   | "STAR_ID"
@@ -114,6 +116,7 @@ pub fn parse(line: Str, take detections: List<Detection> = []) -> Request {
     (:chooseall, [id, radius]) => :choose_all(parse_name(id), parse_radius(radius))
     (:rejectall, [id]) => :reject_all(parse_name(id))
     (:reset, [id]) => :reset(parse_name(id))
+    (:restore, [id]) => :restore(parse_name(id))
     (:discard, [name]) => :discard(parse_name(name))
     (:commit, []) => :commit
     (:history, [id]) => :history(parse_name(id))

@@ -19,7 +19,7 @@ spec fn belongs_to(image: Image, index: Int, id: Str) -> Bool {
   match each.decision {
     :undecided => has_no_rival(image, index) and each.candidates[0].id == id
     :chosen(star) => star.id == id
-    :rejected => false
+    :rejected(_, _) => false
   }
 }
 

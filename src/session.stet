@@ -165,3 +165,13 @@ pub fn Session.reset(edit self, id: Name) -> Int {
   for edit image in @images { count += image.matches.reset(id) }
   count
 }
+
+// Returns how many detections came back.
+pub fn Session.restore(edit self, id: Name) -> Int {
+  var count = 0
+  for edit image in @images {
+    if image.matches.restore(id) { count += 1 }
+  }
+
+  count
+}

@@ -47,7 +47,7 @@ fn accept(each: Match, calibrated: Calibration) -> Accepted? {
 
   claim if result is some(reading) and each.is_clear { reading.star == each.candidates[0].id }
   claim (result is none)
-    == (each.decision is :rejected or (each.decision is :undecided and not each.is_clear))
+    == (each.decision is :rejected(_, _) or (each.decision is :undecided and not each.is_clear))
   claim if result is some(reading) {
     reading.magnitude == each.detection.magnitude + calibrated.offset
       and reading.was_chosen == not each.is_clear

@@ -224,7 +224,7 @@ test "a later upload isn't affected by REJECTALL" {
 
 // ## What they have in common
 
-const about_a_star: List<Text> = ["CURVE", "CHOOSEALL", "REJECTALL", "RESET"]
+const about_a_star: List<Text> = ["CURVE", "CHOOSEALL", "REJECTALL", "RESET", "RESTORE"]
 
 test "a star that isn't in the catalog is missing, even if it has a history" {
   with_night(() => {
@@ -263,6 +263,9 @@ test "a bad argument is refused before its star is looked up" {
     "REJECTALL nope 1",
     "RESET",
     "RESET nope 1",
+    "RESTORE",
+    "RESTORE nope 1",
+    "RESTORE é",
   )
   with_night(() => { expect send("ann", request).starts_with("ERR bad ") })
 }
@@ -276,6 +279,7 @@ test "another connection finds nothing, which isn't an error" {
       expect send(other, "CHOOSEALL twin-a") == "OK chosen=0 held=0 crowded=0 absent=0"
       expect send(other, "REJECTALL mira") == "OK rejected=0"
       expect send(other, "RESET mira") == "OK reset=0"
+      expect send(other, "RESTORE mira") == "OK restored=0"
     }
   })
 }
