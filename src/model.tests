@@ -38,8 +38,17 @@ fn ra(place: Int) -> Text {
 
 pub data Detection { place: Int, magnitude: Int, choice: Star? = none, is_rejected: Bool = false }
 
-// `reach` is the match radius, in steps.
-pub data Image { name: Text, taken: Text, reach: Int, detections: List<Detection> }
+// A star that a detection had until it was rejected.
+pub data Loss { index: Int, star: Star }
+
+// `reach` is the match radius, in steps. `losses` are those that still stand, newest first.
+pub data Image {
+  name: Text,
+  taken: Text,
+  reach: Int,
+  detections: List<Detection>,
+  losses: List<Loss> = [],
+}
 
 pub type Listing = matches | ambiguous | unmatched | rejected | changed
 
@@ -54,6 +63,7 @@ pub type Request =
   | choose_all(star: Text, radius: Int?)  // That's in thousandths of an arcsecond.
   | reject_all(star: Text)
   | reset(star: Text)
+  | restore(star: Text)
   | discard(image: Text)
   | commit
   | history(star: Text)
@@ -78,6 +88,7 @@ pub fn Request.lines(self) -> Text {
     :choose_all(star, radius) => "CHOOSEALL {star} {radius.map(it => thousandths(it)) else ""}"
     :reject_all(star) => "REJECTALL {star}"
     :reset(star) => "RESET {star}"
+    :restore(star) => "RESTORE {star}"
     :discard(image) => "DISCARD {image}"
     :commit => "COMMIT"
     :history(star) => "HISTORY {star}"
@@ -177,6 +188,16 @@ fn Image.row(self, each: Detection) -> Text {
   row
 }
 
+fn Image.reject(edit self, index: Int) {
+  if @star_of(@detections[index]) is some(star) { @losses.insert(0, Loss { index, star }) }
+  @detections[index].choice = none
+  @detections[index].is_rejected = true
+}
+
+fn Image.forget_ended_rejections(edit self) {
+  @losses = @losses.filter(loss => @detections[loss.index].is_rejected)
+}
+
 // ## A whole night
 
 fn find_star(id: Str) -> Star {
@@ -263,9 +284,7 @@ fn reject_all(star: Star, edit images: List<Image>) -> Text {
   found = readings_of(star, images)
   for edit image in images {
     for reading in found.filter(it => it.image.name == image.name) {
-      edit each = image.detections[reading.number - 1]
-      each.choice = none
-      each.is_rejected = true
+      image.reject(reading.number - 1)
     }
   }
 
@@ -283,9 +302,30 @@ fn reset(star: Star, edit images: List<Image>) -> Text {
       uploaded = Detection { place: each.place, magnitude: each.magnitude }
       if image.candidates(each).has(star) { uploaded } else { each }
     })
+
+    image.forget_ended_rejections()
   }
 
   "OK reset={decided - count_decided(images)}"
+}
+
+fn restore(star: Star, edit images: List<Image>) -> Text {
+  var restored = 0
+  for edit image in images {
+    for loss in image.losses.filter(it => it.star == star) {
+      if image.detections.any(each => image.star_of(each) == star) { continue }
+      image.detections[loss.index].is_rejected = false
+      if image.star_of(image.detections[loss.index]) is none {
+        image.detections[loss.index].choice = star
+      }
+
+      restored += 1
+    }
+
+    image.forget_ended_rejections()
+  }
+
+  "OK restored={restored}"
 }
 
 // ## The histories
@@ -353,6 +393,7 @@ fn Connection.run(
     :choose_all(id, radius) => return choose_all(find_star(id), radius, edit @images)
     :reject_all(id) => return reject_all(find_star(id), edit @images)
     :reset(id) => return reset(find_star(id), edit @images)
+    :restore(id) => return restore(find_star(id), edit @images)
     :discard(name) => _ = @images.remove(@find(name))
     :commit => return @commit(edit committed)
     :history(id) => return @open(history(id, committed))
@@ -385,21 +426,17 @@ fn Connection.decide(edit self, name: Str, number: Int, star: Text?) {
   edit image = @images[@find(name)]
   each = copy image.detections.get(number - 1)
     else fail Refusal("missing the image has no such detection")
-  var choice: Star? = none
-  if star is some(id) {
-    choice = image.candidates(each).first_where(candidate => candidate.id == id)
-    if choice is none {
-      fail Refusal("missing {id} isn't a candidate for that detection")
-    }
-
-    for index, other in image.detections {
-      if index + 1 != number and image.star_of(other) == choice {
-        fail Refusal("taken detection {index + 1} already has {id}")
-      }
+  id = star else return image.reject(number - 1)
+  choice = image.candidates(each).first_where(candidate => candidate.id == id)
+    else fail Refusal("missing {id} isn't a candidate for that detection")
+  for index, other in image.detections {
+    if index + 1 != number and image.star_of(other) == choice {
+      fail Refusal("taken detection {index + 1} already has {id}")
     }
   }
 
-  image.detections[number - 1] = Detection { ..each, choice, is_rejected: star is none }
+  image.detections[number - 1] = Detection { ..each, choice, is_rejected: false }
+  image.forget_ended_rejections()
 }
 
 fn Connection.commit(edit self, edit committed: List<Committed>) -> Text {

@@ -48,7 +48,7 @@ fn random_request(edit rng: Rng, connection: Connection, minute: Int) -> Request
   nearby = sky.filter(star => (star.place - place).abs() <= 2)
   cursor = rng.choice(connection.cursors.keys() + [connection.last_cursor]) else panic("has one")
   id: Text = if rng.below(20) == 0 { "nope" } else { pick(edit rng, sky).id }
-  match rng.below(43) {
+  match rng.below(45) {
     0..=5 => :upload(random_image(edit rng, minute))
     6 => :images
     7..=9 => :list(image.name, pick(edit rng, Listing.all))
@@ -66,6 +66,7 @@ fn random_request(edit rng: Rng, connection: Connection, minute: Int) -> Request
     28..=30 => :choose_all(id, pick<Int?>(edit rng, [none, none, 0, 3_599, 3_600, 7_200]))
     31 => :reject_all(id)
     32..=33 => :reset(id)
+    34..=35 => :restore(id)
     else => :fetch(cursor, pick(edit rng, [1, 2, 100]))
   }
 }
@@ -171,12 +172,45 @@ test "the server gives the model's replies as a dozen images are worked on toget
           | :reject(_, _)
           | :choose_all(_, _)
           | :reject_all(_)
-          | :reset(_) {
+          | :reset(_)
+          | :restore(_) {
         night.compare(0, request)
         night.compare_rows(0, :images)
         night.compare_rows(0, :curve(pick(edit rng, sky).id))
         night.compare_rows(0, :varying(pick(edit rng, [1, 200, 1_000]), 1 + rng.below(3)))
       }
+    }
+  })
+}
+
+// The tests above seldom give one star to several detections in turn. Here three detections compete
+// for the twins, and the fourth is clearly ref-3.
+test "the server gives the model's replies as rivals are rejected and restored" (seed: u64) {
+  set_time_limit(120s)
+  var rng = random.new(seed)
+  var night = Night {
+    connections: [Connection { name: "ann", student: "ann" }],
+    clock: time.parse("2027-01-07T09:00:00Z") else panic("that's a time"),
+  }
+
+  detections = [0, 0, 1, 20].map(place => Detection { place, magnitude: 10_000 })
+  image = Image { name: "m1", taken: "2027-01-06T22:00:00.000Z", reach: 1, detections }
+  with_server(catalog: model.catalog_file(), () => {
+    night.compare(0, :upload(image))
+    for _ in 0..400 {
+      number = 1 + rng.below(detections.size)
+      id = pick<Text>(edit rng, ["twin", "twin", "twin", "twin-b", "ref-3"])
+      request: Request = match rng.below(20) {
+        0..=6 => :choose(image.name, number, id)
+        7..=9 => :reject(image.name, number)
+        10..=13 => :reject_all(id)
+        14 => :choose_all(id, none)
+        15 => :reset(id)
+        else => :restore(id)
+      }
+
+      night.compare(0, request)
+      night.compare_rows(0, :list(image.name, pick<Listing>(edit rng, [:matches, :rejected])))
     }
   })
 }
