@@ -76,6 +76,8 @@ def work_on_night(session):
     rejected = 0
     for _ in range(4):
         session.is_done("VARYING 1 1")
+        assert session.is_done("REJECT deep 2")
+        assert session.client.send("RESTORE s1") == "OK restored=1"
         if session.is_done("REJECTALL s0"):
             assert session.reply == f"OK rejected={1 - rejected}"
             rejected = 1
@@ -119,6 +121,8 @@ def check_most_candidates(field):
     assert not all(other.is_done(upload(f"m{i}", field[:5_000])) for other in others for i in range(20))
 
     assert client.send("CHOOSEALL s0") == "OK chosen=1 held=0 crowded=0 absent=0"
+    assert client.send("REJECTALL s0") == "OK rejected=1"
+    assert client.send("RESTORE s0") == "OK restored=1"
     assert client.send("REJECTALL s0") == "OK rejected=1"
     assert client.send("RESET s0") == "OK reset=1"
     client.send_together(["CHOOSE wide 1 s0", "REJECT wide 1"])

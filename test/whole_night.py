@@ -40,6 +40,7 @@ def check_most_stars(field):
     night.check("CHOOSEALL s0", "chosen=0 held=1 crowded=0 absent=0")
     night.check("REJECTALL s0", "rejected=1", setup=["RESET s0"])
     night.check("RESET s0", "reset=1", setup=["REJECTALL s0"])
+    night.check("RESTORE s0", "restored=1", setup=REJECT_EACH)
 
 
 def check_most_images(stars):
@@ -49,6 +50,7 @@ def check_most_images(stars):
     night.check("CHOOSEALL s99", "chosen=0 held=1000 crowded=0 absent=0")
     night.check("REJECTALL s99", "rejected=1000", setup=["RESET s99"])
     night.check("RESET s99", "reset=1000", setup=["REJECTALL s99"])
+    night.check("RESTORE s99", "restored=1000", setup=["REJECTALL s99"])
 
 
 def check_most_candidates(stars):
@@ -58,6 +60,7 @@ def check_most_candidates(stars):
     night.check(f"CHOOSEALL {star} 1", "chosen=1000 held=0 crowded=0 absent=0", setup=[f"RESET {star}"])
     night.check(f"CURVE {star}", "total=1000")
     night.check("VARYING", "total=0")
+    night.check(f"RESTORE {star}", "restored=1000", setup=[f"REJECTALL {star}"])
 
     night = Night([[(0, 0)] * FIELD_COUNT], radius=15)
     night.check(f"CHOOSEALL s{stars.index((0, 0.004))} 1", "chosen=0 held=0 crowded=0 absent=1")
@@ -69,6 +72,8 @@ def check_quickest_upload():
     night = Night([[(0, 0)] * FIELD_COUNT])
     night.check("CHOOSEALL s0 0", "chosen=0 held=0 crowded=0 absent=1")
     night.check("RESET s0", f"reset={FIELD_COUNT}", setup=REJECT_EACH)
+    night.client.send_together([f"CHOOSE m0 {FIELD_COUNT} s0"] + REJECT_EACH)
+    night.check("RESTORE s0", "restored=1", setup=["REJECTALL s0"])
 
 
 def main():
