@@ -90,6 +90,7 @@ pub fn Client.run(edit self, request: Request, now: Moment, catalog: Catalog) ->
 
   claim if succeeds and request is :reject(name, number) {
     @session.decision(name, number - 1) is some(:rejected(_, _))
+      and @session.records_rejection(old @session, name, number - 1)
       and @session.differs_only_in_decision(old @session, name, number - 1)
   }
 
@@ -108,6 +109,12 @@ pub fn Client.run(edit self, request: Request, now: Moment, catalog: Catalog) ->
   claim if succeeds and request is :reset(id) {
     @session.has_same_images(old @session) and every i, was in (old @session).images {
       @session.images[i].matches.follow_reset(was.matches, id)
+    }
+  }
+
+  claim if succeeds and request is :restore(id) {
+    @session.has_same_images(old @session) and every i, was in (old @session).images {
+      @session.images[i].matches.follow_restore(was.matches, id)
     }
   }
 

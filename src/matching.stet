@@ -37,6 +37,7 @@ pub type Match {
 }
   claim if @is_clear { @candidates.size == 1 }
   claim if @decision is :chosen(star) { @candidates.has(star) }
+  claim if @decision is :rejected(some(star), _) { @candidates.has(star) }
 
 pub type Status = matched | chosen | ambiguous | unmatched | rejected
 
@@ -103,6 +104,14 @@ pub type Matches {
   claim every i, each in @all {
     each.is_clear == is_unrivaled(@all.map(one => one.candidates.value), i)
   }
+  // Each rejection has a turn of its own.
+  claim 0 <= @last_turn and every i, each in @all {
+    if each.decision is :rejected(_, turn) {
+      0 < turn <= @last_turn and every j, other in @all {
+        if other.decision is :rejected(_, other_turn) { i == j or turn != other_turn }
+      }
+    }
+  }
 
 // Whether these are the matches of just those detections, in order, with nothing decided yet.
 pub spec fn Matches.are_fresh_from(
@@ -151,7 +160,7 @@ pub fn Matches.choose(edit self, index: Int, id: Str) {
 pub fn Matches.reject(edit self, index: Int) {
   claim succeeds == (0 <= index < old @all.size)
   claim if succeeds {
-    @all[index].decision is :rejected(_, _) and differ_only_in_decision(@all, old @all, index)
+    @records_rejection(old self, index) and differ_only_in_decision(@all, old @all, index)
   }
 
   claim if fails { identical(self, old self) }
@@ -160,6 +169,19 @@ pub fn Matches.reject(edit self, index: Int) {
   if @all[index].decision is :rejected(_, _) { return }
   @last_turn += 1
   @all[index].edit_value(each => each.decision = :rejected(each.accepted_star(), @last_turn))
+}
+
+// The detection is rejected after all the others, and remembers the star that it had. If it was
+// already rejected, it's as it was.
+pub spec fn Matches.records_rejection(self, before: Matches, index: Int) -> Bool {
+  was = before.all.get(index) else return false
+  each = @all.get(index) else return false
+  if was.decision is :rejected(_, _) { return each.decision == was.decision }
+  each.decision is :rejected(had, turn)
+    and had == was.accepted_star()
+    and every other in before.all {
+      if other.decision is :rejected(_, earlier) { earlier < turn }
+    }
 }
 
 pub spec fn differ_only_in_decision(
@@ -207,11 +229,7 @@ pub spec fn Matches.follow_choose_all(self, before: Matches, id: Str, radius: Ra
 // The detection that had the star is rejected. Nothing else changes.
 pub spec fn Matches.follow_reject_all(self, before: Matches, id: Str) -> Bool {
   @differ_only_in_decisions(before) and every i, was in before.all {
-    if was.holds(id) {
-      @all[i].decision is :rejected(_, _)
-    } else {
-      @all[i].decision == was.decision
-    }
+    if was.holds(id) { @records_rejection(before, i) } else { @all[i].decision == was.decision }
   }
 }
 
@@ -219,6 +237,22 @@ pub spec fn Matches.follow_reject_all(self, before: Matches, id: Str) -> Bool {
 pub spec fn Matches.follow_reset(self, before: Matches, id: Str) -> Bool {
   @differ_only_in_decisions(before) and every i, was in before.all {
     @all[i].decision == if includes(was.candidates, id) { :undecided } else { was.decision }
+  }
+}
+
+// The star goes back to the rejected detection that had it last, unless a detection has it. Nothing
+// else changes.
+pub spec fn Matches.follow_restore(self, before: Matches, id: Str) -> Bool {
+  @differ_only_in_decisions(before) and every i, was in before.all {
+    had_it_last = was.lost_at(id) is some(turn) and every other in before.all {
+      not other.holds(id) and if other.lost_at(id) is some(other_turn) { other_turn <= turn }
+    }
+
+    if had_it_last {
+      @all[i].decision is :chosen(star) and star.id == id
+    } else {
+      @all[i].decision == was.decision
+    }
   }
 }
 
@@ -247,6 +281,8 @@ pub fn Matches.reject_holder(edit self, id: Str) -> Bool {
 // Gives the star back to the rejected detection that had it last, unless another has it now.
 // Returns whether one came back.
 pub fn Matches.restore(edit self, id: Str) -> Bool {
+  claim succeeds and @follow_restore(old self, id)
+
   if @find_holder(id) is not none { return false }
   index = @find_last_holder(id) else return false
   @choose(index, id)
@@ -254,8 +290,25 @@ pub fn Matches.restore(edit self, id: Str) -> Bool {
 }
 
 fn Matches.find_last_holder(self, id: Str) -> Size? {
+  claim if result is some(index) { index < @all.size and @all[index].lost_at(id) is not none }
+  claim every each in @all {
+    if each.lost_at(id) is some(turn) {
+      result is some(index) and @all[index].lost_at(id) is some(last) and turn <= last
+    }
+  }
+
   var found: Size? = none, latest = 0
   for index, each in @all {
+    invariant if found is some(at) {
+      at < index and @all[at].lost_at(id) == latest
+    } else {
+      latest == 0
+    }
+
+    invariant every i in 0..index {
+      if @all[i].lost_at(id) is some(turn) { turn <= latest }
+    }
+
     if each.lost_at(id) is some(turn) and turn > latest {
       found = index
       latest = turn

@@ -1,5 +1,5 @@
-// Proves what CHOOSEALL, REJECTALL and RESET can never do to an image. Each lemma starts from what
-// `Client.run` claims of that request. Nothing calls this code.
+// Proves what CHOOSEALL, REJECTALL, RESET and RESTORE can never do to an image. Each lemma starts
+// from what `Client.run` claims of that request. Nothing calls this code.
 import ./calibration
 import ./matching { Matches }
 import ./sky { Radius }
@@ -27,5 +27,26 @@ pub proof fn other_stars_are_left_alone(before: Matches, after: Matches, id: Str
   require after.follow_reject_all(before, id) or after.follow_reset(before, id)
   claim every i, was in before.all {
     after.all[i] == was or any star in was.candidates { star.id == id }
+  }
+}
+
+pub proof fn restore_gives_only_what_was_taken(before: Matches, after: Matches, id: Str) {
+  require after.follow_restore(before, id)
+  claim every i, was in before.all {
+    after.all[i] == was
+      or (was.decision is :rejected(some(had), _)
+        and had.id == id
+        and after.all[i].accepted_star() is some(star)
+        and star.id == id)
+  }
+}
+
+// No reading is lost by a REJECTALL that's taken back at once, whatever was rejected before it.
+pub proof fn restore_undoes_reject_all(before: Matches, between: Matches, after: Matches, id: Str) {
+  require between.follow_reject_all(before, id) and after.follow_restore(between, id)
+  claim every i, was in before.all {
+    if was.accepted_star() is some(star) {
+      after.all[i].accepted_star()?.id == star.id and after.all[i].status() == was.status()
+    }
   }
 }

@@ -67,6 +67,12 @@ pub spec fn Session.differs_only_in_decision(
   }
 }
 
+pub spec fn Session.records_rejection(self, before: Session, name: Name, index: Int) -> Bool {
+  @images.size == before.images.size and every i, was in before.images {
+    if was.name == name { @images[i].matches.records_rejection(was.matches, index) }
+  }
+}
+
 pub spec fn Session.has_same_images(self, before: Session) -> Bool {
   @images.size == before.images.size and every i, image in @images {
     image.name == before.images[i].name and image.taken == before.images[i].taken
@@ -168,6 +174,10 @@ pub fn Session.reset(edit self, id: Name) -> Int {
 
 // Returns how many detections came back.
 pub fn Session.restore(edit self, id: Name) -> Int {
+  claim succeeds
+    and @has_same_images(old self)
+    and every i, was in old @images { @images[i].matches.follow_restore(was.matches, id) }
+
   var count = 0
   for edit image in @images {
     if image.matches.restore(id) { count += 1 }
