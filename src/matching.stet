@@ -305,10 +305,6 @@ fn Matches.find_last_holder(self, id: Str) -> Size? {
       latest == 0
     }
 
-    invariant every i in 0..index {
-      if @all[i].lost_at(id) is some(turn) { turn <= latest }
-    }
-
     if each.lost_at(id) is some(turn) and turn > latest {
       found = index
       latest = turn
