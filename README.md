@@ -50,12 +50,13 @@ A request is a line of words. The reply is `OK …` or `ERR code explanation`, a
 | `UNMATCHED image`, `REJECTED image` | The same, for those with no star nearby, and those that were rejected. |
 | `CHANGED image [threshold]` | The same, for matches that differ from the catalog by at least that many magnitudes (0.2 by default). |
 | `CHOOSE image detection star` | Gives a detection one of its candidates, unless another detection has it. |
-| `REJECT image detection` | Leaves a detection out of the calibration and the commit. `CHOOSE` brings it back. |
+| `REJECT image detection` | Leaves a detection out of the calibration and the commit. `CHOOSE` brings it back, and so does `RESTORE` if it had a star. |
 | `CURVE star` | Opens a cursor of the star's readings in this session, as `time magnitude image detection matched` (or `chosen`). |
 | `VARYING [threshold [length]]` | Opens a cursor of the stars that have a run of at least that length (1 to 1000, and 3 by default), as `id catalog-magnitude readings longest-run brightest median faintest`. The longest run comes first, and ties go by id. |
 | `CHOOSEALL star [radius]` | Gives the star to each image's sole contender, as `CHOOSE` would. It counts the images, as `OK chosen=N held=N crowded=N absent=N`. |
 | `REJECTALL star` | Rejects all of the star's readings, and replies with `OK rejected=N`. |
 | `RESET star` | Puts every detection that has the star as a candidate back as it was uploaded, even one that was given another star. `OK reset=N` counts those that were shown as chosen or rejected. |
+| `RESTORE star` | Brings back the rejected detections that had the star when they were rejected, each `matched` or `chosen` as before, and keeps all other choices. It replies with `OK restored=N`. |
 | `DISCARD image` | Removes an image from the session. |
 | `COMMIT` | Adds the accepted readings of all the session's images to the histories, and empties the session. Undecided detections are left out for good. |
 | `HISTORY star` | Opens a cursor of `time magnitude student image matched` (or `chosen`), oldest first. |
@@ -74,11 +75,12 @@ You may pick any match radius. But **one that's smaller than the error in your p
 If a `COMMIT` gets `ERR unsure` or no reply, it's safe to send it again, or to upload again. An image that was saved gets `ERR committed`.
 
 ## Working on a whole night
-`CURVE`, `VARYING`, `CHOOSEALL`, `REJECTALL` and `RESET` cover all the images that are now in the session, and don't affect later uploads. A star that isn't in the catalog gets `ERR missing`, but finding nothing isn't an error.
+`CURVE`, `VARYING`, `CHOOSEALL`, `REJECTALL`, `RESET` and `RESTORE` cover all the images that are now in the session, and don't affect later uploads. A star that isn't in the catalog gets `ERR missing`, but finding nothing isn't an error.
 
 - A star's *readings* are its matched and chosen detections, oldest first, and then by image name. A curve shows `-` for the magnitude if the image can't be calibrated.
 - A *run* is consecutive readings that are all brighter, or all fainter, than the catalog by at least the threshold (0.2 by default). `VARYING` skips uncalibrated images altogether, and neither they nor images that lack the star break a run. A row's count and its last three magnitudes cover all of the star's calibrated readings. Steady stars are listed too.
 - An image's *contenders* are its still ambiguous detections that have the star as a candidate. With a radius, the separation that's shown must also be at most that. `CHOOSEALL` counts an image as `held` if a detection already has the star. Otherwise it's `chosen` if there's one contender, `crowded` if there are several, and `absent` if there are none. **A sole contender gets the star even if it's nearer to another,** so give a radius if only one of a pair may have been detected.
+- `RESTORE` takes back a `REJECT` or a `REJECTALL`, and offsets follow. A detection that was ambiguous or unmatched had no star, so it stays rejected. **At most one detection comes back in each image,** since a star can't have two. None does if another has been given the star since, and if several had it in turn, the one that had it last does. `REJECTED` lists those that are left.
 
 sample/whole_night.txt can be sent in place of sample/night.txt above. It uploads three images of mira and the close pair twin-a and twin-b, and only n3 has a detection of twin-b. Here are the rest of its requests, with their replies:
 
@@ -100,14 +102,14 @@ sample/whole_night.txt can be sent in place of sample/night.txt above. It upload
     COMMIT                  OK images=3 readings=16 undecided=0
     QUIT                    BYE
 
-Each `RESET` undoes a slip. The first `CHOOSEALL` gave twin-a's detections to twin-b, and `REJECTALL` left too few references.
+Each `RESET` undoes a slip. The first `CHOOSEALL` gave twin-a's detections to twin-b, and `REJECTALL` left too few references. `RESTORE ref-1` would have undone the second too. For a twin it's the safer way back from `REJECTALL`, since `RESET` also drops the choices for both twins.
 
 ## What's proved
 The numbers are those of the rules in NOTES.md.
 
 1. **Searches.** The band index finds exactly the stars that a full scan finds, for every catalog and cone. Both use the same test of distance, on integer coordinates. That those agree with angles on the sky is only tested, against the haversine formula, including at the poles and the wrap, and at the edge of a cone of any size.
 2. **One each.** Within one image, no star receives two detections, whatever is chosen or rejected.
-3. **Choices.** An upload's candidates are what a search finds around its own detections, at its own radius, and none starts out decided. `CHOOSE` and `REJECT` decide only the detection that they name, and the only other requests that change a decision are those in 9 and 11. A commit adds to the histories exactly the clear matches that aren't rejected and the chosen ones, each to its own star. Each has its measured magnitude plus the offset, and is stored as chosen exactly if it was ambiguous.
+3. **Choices.** An upload's candidates are what a search finds around its own detections, at its own radius, and none starts out decided. `CHOOSE` and `REJECT` decide only the detection that they name, and the only other requests that change a decision are those in 9, 11 and 12. A commit adds to the histories exactly the clear matches that aren't rejected and the chosen ones, each to its own star. Each has its measured magnitude plus the offset, and is stored as chosen exactly if it was ambiguous.
 4. **Offsets.** Each clear match to a steady star has exactly one vote unless it's rejected, and nothing else has any. The offset is a median of the votes, so if most of them agree to within a range, it's in that range.
 5. **Privacy.** No request but `COMMIT` writes to the store. The compiler checks that a request uses no other shared state, no file and no connection. An upload does ask how full memory is. That the replies don't otherwise depend on another connection's uncommitted work is only tested.
 6. **Commits.** `COMMIT` passes all of the session's images and no others to one change of the store, under the name that the login's token check gave. It's confirmed, and the session is emptied, exactly when the store confirms that change. The histories refuse it exactly when an image would be added twice, or the student's count of readings would go over the quota. No change alters or removes an earlier reading. That the store saves a change whole or not at all, and keeps it through a crash, is only tested.
@@ -116,6 +118,7 @@ The numbers are those of the rules in NOTES.md.
 9. **Choosing by star.** In each image where no detection has the star, `CHOOSEALL` gives it to the sole contender, if there is one. It changes nothing else, so no clear match, choice, rejection or offset.
 10. **Curves.** A star's curve has each reading that a successful commit would then add to its history, just once and with the same magnitude and mark, and has no others. Its order, and what it shows when an image can't be calibrated, are only tested.
 11. **Rejecting and resetting by star.** `REJECTALL` rejects exactly the detections that have the star, and `RESET` leaves undecided all those that have it as a candidate. Neither changes any other detection.
+12. **Restoring.** `REJECT` and `REJECTALL` record the star that a detection had, and rejecting it again changes nothing. In each image where no detection has the star, `RESTORE` gives it back to the most recently rejected of those that had it and are still rejected. It changes no other detection. Straight after a `REJECTALL`, it brings back all of that star's readings, each matched or chosen as before.
 
 For `VARYING`, it's proved that the longest run in a list of magnitudes is measured correctly. Gathering each star's magnitudes, choosing which stars to list and the rest of a row are only tested.
 
@@ -129,7 +132,7 @@ That readings are only ever added along with a new image is also checked at run 
 The rest is only tested. That includes reading the catalog and the requests, checking tokens, that a valid request is accepted, the rows, order and counts in replies, cursors, scatter, which stars are listed as changed, whether a failed commit gets `ERR down` or `ERR unsure`, timeouts and a session's quotas.
 
 - src/nights.tests sends random requests from three connections, with power losses and jumps of the clock between them, and compares each reply with that of the plain model in src/model.tests.
-- src/whole_night.tests has examples of the five commands for a whole night.
+- src/whole_night.tests and src/restoring.tests have examples of the six commands for a whole night.
 - src/privacy.tests plays a night with and without one student's uncommitted work, including refused commits, and compares every byte that the others are sent. It doesn't cover how long a reply takes, or a server that's short of memory.
 - src/main.tests commits through crashes, power losses and a bad disk, including with a retry and with two students at once.
 - src/limits.tests tries the protocol's limits from both sides.
@@ -137,6 +140,6 @@ The rest is only tested. That includes reading the catalog and the requests, che
 - src/future.tests tries times on both sides of the 10 minutes, and a clock that's set back.
 - src/pipelining.tests sends whole nights before reading any reply.
 - test/full_size.py runs the built server on a million stars and the largest sessions, and when it's short of memory.
-- test/whole_night.py checks that on the largest sessions, none of those five commands takes longer than the uploads did. That doesn't count fetching the rows.
-- test/short_of_memory.py sends it random requests, and those five commands, while its memory is full. No test runs out of memory once a commit has begun to be written.
+- test/whole_night.py checks that on the largest sessions, none of those six commands takes longer than the uploads did. That doesn't count fetching the rows.
+- test/short_of_memory.py sends it random requests, and those six commands, while its memory is full. No test runs out of memory once a commit has begun to be written.
 - test/strangers.py fills it with connections that have no token, and test/wide_radius.py sends it the slowest uploads.
