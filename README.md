@@ -105,26 +105,28 @@ sample/whole_night.txt can be sent in place of sample/night.txt above. It upload
 Each `RESET` undoes a slip. The first `CHOOSEALL` gave twin-a's detections to twin-b, and `REJECTALL` left too few references. `RESTORE ref-1` would have undone the second too. For a twin it's the safer way back from `REJECTALL`, since `RESET` also drops the choices for both twins.
 
 ## What's proved
-The numbers are those of the rules in NOTES.md.
+The numbers are those of the rules in NOTES.md. Where a rule says what a request does, it means one that's accepted. That a valid request is accepted is only tested. The *store* is where the histories are saved.
 
-1. **Searches.** The band index finds exactly the stars that a full scan finds, for every catalog and cone. Both use the same test of distance, on integer coordinates. That those agree with angles on the sky is only tested, against the haversine formula, including at the poles and the wrap, and at the edge of a cone of any size.
+1. **Searches.** The band index finds exactly the stars that a full scan finds, for every catalog and cone. Both measure distance in the same way. That this gives the true angle on the sky is only tested, including at the poles, at the wrap and at the edge of a cone of any size. The same goes for a match radius, a `CHOOSEALL` radius and the separations that are shown.
 2. **One each.** Within one image, no star receives two detections, whatever is chosen or rejected.
 3. **Choices.** An upload's candidates are what a search finds around its own detections, at its own radius, and none starts out decided. `CHOOSE` and `REJECT` decide only the detection that they name, and the only other requests that change a decision are those in 9, 11 and 12. A commit adds to the histories exactly the clear matches that aren't rejected and the chosen ones, each to its own star. Each has its measured magnitude plus the offset, and is stored as chosen exactly if it was ambiguous.
 4. **Offsets.** Each clear match to a steady star has exactly one vote unless it's rejected, and nothing else has any. The offset is a median of the votes, so if most of them agree to within a range, it's in that range.
 5. **Privacy.** No request but `COMMIT` writes to the store. The compiler checks that a request uses no other shared state, no file and no connection. An upload does ask how full memory is. That the replies don't otherwise depend on another connection's uncommitted work is only tested.
-6. **Commits.** `COMMIT` passes all of the session's images and no others to one change of the store, under the name that the login's token check gave. It's confirmed, and the session is emptied, exactly when the store confirms that change. The histories refuse it exactly when an image would be added twice, or the student's count of readings would go over the quota. No change alters or removes an earlier reading. That the store saves a change whole or not at all, and keeps it through a crash, is only tested.
-7. **Times.** No image enters a session with a time more than 10 minutes after the clock reading that its request is given. That this is the server's clock once `END` has arrived, and that every other time is accepted, is only tested.
+6. **Commits.** `COMMIT` sends all of the session's images and no others to the store as one change, under the name of the student who logged in. It's confirmed, and the session is emptied, exactly when the store confirms that change. The histories refuse it exactly when an image would be added twice, or the student's count of readings would go over the quota. No change alters or removes an earlier reading. That the store saves a change whole or not at all, and keeps it through a crash, is only tested.
+7. **Times.** No image enters a session with a time more than 10 minutes ahead of the clock. Reading the server's clock, once `END` has arrived, is only tested.
 8. The rule on spaces in the catalog is only tested.
 9. **Choosing by star.** In each image where no detection has the star, `CHOOSEALL` gives it to the sole contender, if there is one. It changes nothing else, so no clear match, choice, rejection or offset.
 10. **Curves.** A star's curve has each reading that a successful commit would then add to its history, just once and with the same magnitude and mark, and has no others. Its order, and what it shows when an image can't be calibrated, are only tested.
 11. **Rejecting and resetting by star.** `REJECTALL` rejects exactly the detections that have the star, and `RESET` leaves undecided all those that have it as a candidate. Neither changes any other detection.
-12. **Restoring.** `REJECT` and `REJECTALL` record the star that a detection had, and rejecting it again changes nothing. In each image where no detection has the star, `RESTORE` gives it back to the most recently rejected of those that had it and are still rejected. It changes no other detection. Straight after a `REJECTALL`, it brings back all of that star's readings, each matched or chosen as before.
+12. **Restoring.** `REJECT` and `REJECTALL` record the star that a detection had, and rejecting it again changes nothing. In each image where no detection has the star, `RESTORE` gives it back to a rejected detection that had it, if there is one. If there are several, it picks the one that was rejected last. It changes no other detection. Straight after a `REJECTALL`, it brings back all of that star's readings, each matched or chosen as before.
 
 For `VARYING`, it's proved that the longest run in a list of magnitudes is measured correctly. Gathering each star's magnitudes, choosing which stars to list and the rest of a row are only tested.
 
 It's also proved that a refused request leaves the session and the cursors as they were, and that the store confirmed no change for it. After `ERR unsure`, the store may have saved one all the same.
 
-The proofs about requests begin with a parsed request, and end before its reply is worded. They take the libraries' word for the store and for tasks, and don't cover a panic or running out of memory or time. src/commands.stet has the claims on each request, and src/provenance.stet follows detections into the histories.
+The proofs cover what a request does to the session and the histories, once it has been read. **No reply is proved.** So although a search, a curve and a longest run are proved right, it's only tested that `CONE`, `CURVE` and `VARYING` show the ones that you asked for, and that `HISTORY` shows what was saved.
+
+The proofs trust the libraries for the store and for tasks, and don't cover a panic or running out of memory or time. src/commands.stet has the claims on what requests change, src/safeguards.stet has what 9, 11 and 12 rule out, and src/provenance.stet follows detections into the histories.
 
 That readings are only ever added along with a new image is also checked at run time, on every change.
 
