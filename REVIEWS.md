@@ -32,3 +32,28 @@ Each was seen, and could hurt a user. README.md, NOTES.md or the ticket allows a
 - A million stars at the pole and at the wrap, with a cone checked against a full scan and an upload of 100,000 detections (7 s at most). The six commands for a whole night took under 0.1 s on 100,000 stars with the longest ids.
 - Eight connections committing one image at once, kills during large commits, the quota of 2,000,000 readings, restarts with memory full, and whole nights sent before reading a reply.
 - Data files cut, altered, removed or replaced, and a second server on a link to the same folder. Apart from gap 9, the server kept every reading, refused to start or refused to confirm the commit.
+
+## 2027-01-08, a second review, at 1d08d70
+This looked where the first didn't, and found one bug, which is slowness. It found no wrong answer to a request, and no confirmed commit that was lost. The code hasn't changed since the first review, so its bug and gaps still stand.
+
+### Bug: choosing a crowded image's stars takes minutes
+- **Input.** A catalog of a million steady stars with 19-digit ids, spread at random over RA 269.45 to 270.55 and declination -29.5 to -28.5. That's a field like those near the galaxy's center. Upload one image with detections at 100,000 of those stars, at the default radius, and about 63,500 are ambiguous. Fetch `AMBIGUOUS`, and send a `CHOOSE` for each row's nearest candidate, all at once, as a student's script would.
+- **Right answer.** Every `CHOOSE` gets `OK`, within seconds in all. The image is inside every limit, no one command settles many stars, and the upload that matched them all took 1 to 2 s.
+- **What it did.** Every reply was right, but they took 115 s in one run and 160 s in another. The same number of `REJECT`s took 0.4 s. The choices took 7 s for an image of 25,000 detections, and 38 s for 50,000.
+
+### More gaps for the owner to decide
+Each was seen, and could hurt a user.
+
+10. **A class can fill memory so that none of its large sessions can be committed.** With `STET_MEMORY=1G` and 100,000 stars, 34 students each uploaded 100,000 detections, and the 35th was refused. All 34 commits, sent one at a time, got `ERR down nothing was saved, so try again later`, and did again a minute later. Once one student discarded their image, the other 33 went through. It was the same at 512 MB, and at 256 MB with sessions of 20,000, but not at 2 GB. NOTES.md allows a refusal, but here waiting doesn't help. Should an accepted upload always leave room for a commit?
+11. **A server whose data doesn't fit in memory says that it's listening, and answers nobody.** Histories saved under 256 MB were reopened under 128 MB. `LOGIN` got no reply, and only the log said why. Should it refuse to start?
+12. **A token with a space is accepted, but can't be used.** With `TOKENS="ann:correct horse battery staple"`, the server starts, and logging in with that token gets `ERR denied begin with LOGIN TOKEN`. With a space in place of the comma between two pairs, it also starts, and neither student can log in.
+13. **Ditto marks in a spare column drop stars with no warning.** Under the heading `id,ra,dec,mag,steady,note`, the rows `b,2,2,11,yes,"` and `c,3,3,12,yes,"` load as one star, and `STAR c` gets `ERR missing`. That's valid CSV, for a note of two lines. Should the server say how many stars it loaded?
+14. **Two spare columns with the same name stop the server,** as in `id, ra, err, dec, err, mag, steady`. A test asks for that, but NOTES.md says that spare columns are skipped.
+
+### What was tried
+- A whole class at once: 60 students committing the largest sessions, 200 making 4,000 small commits, and one student's ordinary work beside eight of the slowest uploads.
+- Six students committing while three connections paged a history, with writes failing on and off and eight kills. All 23,749 confirmed images were kept, no refused one appeared, and 1,643 listings were whole and in order.
+- SIGTERM and SIGINT during large commits. Each of 112 replies agreed with what a restart had.
+- The timeouts on a real clock, except the idle hour: silence, paused and trickled uploads, half a line and a missing `END`. Also strangers speaking HTTP or junk, a second `LOGIN`, and a night sent on a half-closed connection.
+- 60 connections dropped with large sessions, some in the middle of an upload or a reply, and 30 ended for lack of memory. The first leaked no memory, and neither used up a student's eight connections.
+- The largest commits with the longest names, restarts with less memory, 16 forms of `TOKENS`, 28 more odd catalogs, and a catalog read from a pipe.
