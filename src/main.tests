@@ -65,6 +65,17 @@ test "a catalog may have spaces around its values and column names" {
   })
 }
 
+test "a catalog's spare columns may share a name" {
+  catalog = each(
+    "id, ra, err, dec, err, mag, steady\nmira,0,0.1,10,0.2,13,no\n",
+    "id,ra,err,dec,err,mag,steady\nmira,0,0.1,10,0.2,13,no\n",
+    "id,ra,dec,mag,steady, mag, mag\nmira,0,10,13,no,1,2\n",
+  )
+  with_server(catalog, () => {
+    expect send("ann", "STAR mira") == "OK mira 0 10 13.000 other"
+  })
+}
+
 test "a steady that's empty or means nothing stops the server from starting" {
   steady = each(" maybe", " ", "", "y es")
   with_server(() => {
