@@ -1,6 +1,7 @@
 import random
 
 const header = "id,ra,dec,mag,steady\n"
+const needed_names: List<Text> = ["id", "ra", "dec", "mag", "steady"]
 
 test "columns are found by name, and extra digits are rounded" {
   catalog = Catalog.from_csv("note,steady,mag,dec,ra,id\nx,yes,0.0264,38.78, 279.2347000004,vega\n")
@@ -54,11 +55,26 @@ test "of two column names that differ only in spaces, the one without them is re
   expect stars_in("id,ra,dec,mag,steady, note,note \na,1,2,3,no,x,y\n") == ["a 1 2 3.000 false"]
 }
 
+// This tries every heading that has a needed name three times, with and without spaces.
+test "a needed column's namesakes are spare, unless it's unclear which to read" {
+  name = each(needed_names)
+  spellings = List.filled_by(3, _ => each("{name}", " {name}", "{name} "))
+  heading = needed_names.filter(other => other != name) + spellings
+  row = heading.map(column => if needed_names.has(column) { "1" } else { "0" })
+  file = "{heading.join(",")}\n{row.join(",")}\n"
+  if spellings.count(spelling => spelling == name) == 1 {
+    expect stars_in(file) == ["1 1 1 1.000 true"]
+  } else {
+    expect Catalog.from_csv(file) fails InvalidCatalog { .. }
+  }
+}
+
 // Returns a catalog with quotes, spare columns and blank rows, and the stars that it lists. Each
 // side of an unquoted cell gets one of the `margins`.
 fn random_catalog(seed: u64, margins: [Str]) -> (Text, List<Text>) {
   var rng = random.new(seed), listed = List<Text>()
-  var rows: List<List<Text>> = [["id", "ra", "dec", "mag", "steady", "a note", "", ""]]
+  spare_names = List.filled_by(3, _ => Text(["", "err", "a note", "MAG"][rng.below(4)]))
+  var rows: List<List<Text>> = [needed_names + spare_names]
   for i in 0..rng.below(6) {
     spellings = ["yes", "no", "TRUE", "False", "Y", "n", "t", "F", "on", "off", "1", "0"]
     spelling = rng.below(spellings.size)
