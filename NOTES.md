@@ -13,7 +13,7 @@ The ticket has `RESTORE` bring back *every* detection that had the star, which i
 5. Nobody else sees my detections until I commit them.
 6. A commit adds all of my accepted readings or none, and never adds an image twice. Once it's confirmed, they're never lost or changed.
 7. No image enters my session with a time more than 10 minutes after the server's clock.
-8. Spaces around a catalog's unquoted values and column names never change its stars. The one exception is a heading with two names that differ only in spaces: `mag, mag` loads, though `mag,mag` doesn't. The column whose name has no spaces is the one that's read. If both have spaces and it's a column that we need, the server stops.
+8. Spaces around a catalog's unquoted values and column names never change its stars. The one exception is a heading that repeats a name that we need: `mag, mag` loads, though `mag,mag` doesn't. The column whose name has no spaces is the one that's read, and the others are spare. If they all have spaces, the server stops.
 9. `CHOOSEALL` decides only a detection that's its image's sole contender. It never overrides a clear match, a choice or a rejection, and never moves an offset.
 10. A star's curve shows exactly the readings, with the same magnitudes, that a successful commit at that moment would add to its history.
 11. `REJECTALL` and `RESET` change only detections that have the named star as a candidate.

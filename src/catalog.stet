@@ -69,23 +69,22 @@ data Columns { count: Size, id: Size, ra: Size, dec: Size, mag: Size, steady: Si
 
 fn read_heading(edit reader: csv.Reader) -> Columns {
   names: List<Text> = if read_row(edit reader) { reader.row } else { [] }
-  named = names.filter(name => not name.is_blank())
-  if Set.of(named).size < named.size {
-    fail csv.ParseError { line: reader.line, kind: :duplicate_column }
-  }
-
   Columns {
     count: names.size,
-    id: find_column(names, "id"),
-    ra: find_column(names, "ra"),
-    dec: find_column(names, "dec"),
-    mag: find_column(names, "mag"),
-    steady: find_column(names, "steady"),
+    id: find_column(names, "id", reader.line),
+    ra: find_column(names, "ra", reader.line),
+    dec: find_column(names, "dec", reader.line),
+    mag: find_column(names, "mag", reader.line),
+    steady: find_column(names, "steady", reader.line),
   }
 }
 
 // A name that's written without spaces wins, and any others like it are spare columns.
-fn find_column(names: [Text], wanted: Str) -> Size {
+fn find_column(names: [Text], wanted: Str, line: Size) -> Size {
+  if names.count(name => name == wanted) > 1 {
+    fail csv.ParseError { line, kind: :duplicate_column }
+  }
+
   if names.find_where(name => name == wanted) is some(exact) { return exact }
   if names.count(name => name.trim() == wanted) > 1 {
     fail InvalidCatalog { problem: "{wanted}: two columns have this name" }

@@ -28,14 +28,14 @@ test "one bad row refuses the whole catalog" {
   expect Catalog.from_csv("{header}a,0,0,0,no\n{row}\n") fails InvalidCatalog { .. }
 }
 
-test "a heading has to name each column, and repeat none" {
+test "a heading has to name each column that we need, and repeat none of those" {
   heading = each(
     "",
     "id,ra,dec,mag",
     "id,r a,dec,mag,steady",
     "id,ra,dec,mag,steady,mag",
     "id,ra,dec, mag,steady,mag ",
-    "id,ra,dec,mag,steady,note,note",
+    "id,ra,dec, mag,steady, mag",
   )
   expect Catalog.from_csv("{heading}\n") fails InvalidCatalog { .. }
 }
