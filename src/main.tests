@@ -76,6 +76,30 @@ test "a catalog's spare columns may share a name" {
   })
 }
 
+const padded_heading = ",,,,\n\n\"\", ,\nid,ra,dec,mag,steady\n,,\n"
+
+test "a catalog may have blank rows above and below its heading" {
+  with_server(catalog: "{padded_heading}mira,0,10,13,no\n", () => {
+    expect send("ann", "STAR mira") == "OK mira 0 10 13.000 other"
+  })
+}
+
+test "a bad heading or row stops the server, and blank rows count in its line number" {
+  (catalog, problem) = each(
+    ("{padded_heading}mira,0,10\n", "on line 6"),
+    (",,\nid,ra,dec,mag,steady,mag\n", "two columns have the same name, on line 2"),
+    ("id,ra,dec, mag,steady, mag\n", "mag: two columns have this name"),
+    ("my stars{padded_heading}mira,0,10,13,no\n", "id: there's no column with this name"),
+    (",,,,", "id: there's no column with this name"),
+  )
+  with_server(() => {
+    write_file("bad.csv", catalog)
+    result = run_command("--listen 127.0.0.1:8091 --catalog bad.csv --data other")
+    expect result.exit_code == 2
+    expect result.stderr.contains(problem)
+  })
+}
+
 test "a steady that's empty or means nothing stops the server from starting" {
   steady = each(" maybe", " ", "", "y es")
   with_server(() => {
