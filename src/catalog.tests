@@ -89,20 +89,19 @@ fn random_catalog(seed: u64, margins: [Str]) -> (Text, List<Text>) {
   var file: Text = ["", "\u{feff}"][rng.below(2)]
   line_end = ["\n", "\r\n"][rng.below(2)]
   for row in rows {
-    if rng.below(4) == 0 { file.add(pad("", margins, edit rng) + line_end) }
-    cells = columns.map(i => if rng.below(5) == 0 {
-      "\"{row[i]}\""
-    } else {
-      pad(row[i], margins, edit rng)
-    })
+    while rng.below(3) == 0 {
+      blanks = List.filled_by(1 + rng.below(10), _ => write_cell("", margins, edit rng))
+      file.add(blanks.join(",") + line_end)
+    }
 
-    file.add(cells.join(",") + line_end)
+    file.add(columns.map(i => write_cell(row[i], margins, edit rng)).join(",") + line_end)
   }
 
   (file, listed)
 }
 
-fn pad(cell: Str, margins: [Str], edit rng: random.Rng) -> Text {
+fn write_cell(cell: Str, margins: [Str], edit rng: random.Rng) -> Text {
+  if rng.below(5) == 0 { return "\"{cell}\"" }
   before = margins[rng.below(margins.size)]
   "{before}{cell}{margins[rng.below(margins.size)]}"
 }
