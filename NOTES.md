@@ -18,6 +18,7 @@ The ticket has `RESTORE` bring back *every* detection that had the star, which i
 10. A star's curve shows exactly the readings, with the same magnitudes, that a successful commit at that moment would add to its history.
 11. `REJECTALL` and `RESET` change only detections that have the named star as a candidate.
 12. `RESTORE` changes only rejected detections, and gives one no star but the one that it had when I rejected it.
+13. Blank rows and spare columns never stop a catalog from loading, and never change its stars.
 
 ## Other rules
 - A detection is ambiguous if it has several stars within the match radius, or if its only star is also within the radius of another detection in that image. Being much the nearest doesn't settle it.
@@ -41,7 +42,8 @@ The ticket has `RESTORE` bring back *every* detection that had the star, which i
 - A detection that `RESTORE` leaves out because of rule 2 isn't counted, and isn't an error. It stays rejected and still remembers its star, so a later `RESTORE` can bring it back.
 - `CHOOSEALL`'s radius has the same range and rounding as a match radius. One that's wider than an upload's adds no candidates.
 - One bad line refuses a whole upload. One bad row or repeated id in the catalog stops the server from starting, with exit code 2.
-- In the catalog, tabs count as spaces, and those just inside a pair of quotes are ignored too. A space outside the quotes stops the server. Blank rows and spare columns are skipped.
+- In the catalog, tabs count as spaces, and those just inside a pair of quotes are ignored too. A space outside the quotes stops the server. The whole file has to be valid CSV in UTF-8, and a row that isn't blank has as many cells as the heading.
+- A line number in a message about the catalog counts every line of the file, even a blank one.
 - `steady` may also be true or false, t or f, y or n, on or off, or 1 or 0, in either case. If it's empty or anything else, the row is bad, and the message names the star and asks for yes or no.
 - A cursor gives the rows that there were when it was opened.
 - A star keeps its history if a later catalog leaves it out, but only `HISTORY` can then name it.

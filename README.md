@@ -32,7 +32,7 @@ The replies are:
     BYE
 
 - `TOKENS` has a `name:token` pair for each student, separated by commas. The connection isn't encrypted, so use a trusted network or a tunnel.
-- The catalog is a CSV file with the columns `id`, `ra`, `dec`, `mag` and `steady` (yes or no). Any other columns are skipped, and may share a name. Spaces around an unquoted value or column name are ignored. A million stars load in about a second, and take 300 MB.
+- The catalog is a CSV file with the columns `id`, `ra`, `dec`, `mag` and `steady` (yes or no). Any other columns are skipped, and may share a name. A row whose cells are all blank is skipped too, even above the heading. Spaces around an unquoted value or column name are ignored. A million stars load in about a second, and take 300 MB.
 - `--data` is the folder for the histories, which are also held in memory.
 
 ## The protocol

@@ -48,17 +48,16 @@ fn read_stars(text: Str) -> List<Frozen<Star>> {
       fail csv.ParseError { line: reader.line, kind: :wrong_cell_count }
     }
 
-    if reader.row.all(cell => cell.is_blank()) { continue }  // A spreadsheet saves such rows.
     listed.push(Frozen.of(columns.row(reader.row).star()))
   }
 
   listed
 }
 
-// Like `reader.next()`, but it also skips lines that have only spaces.
+// Like `reader.next()`, but it also skips rows whose cells are all blank, as a spreadsheet saves.
 fn read_row(edit reader: csv.Reader) -> Bool {
   while reader.next() {
-    if not (reader.row is [cell] and cell.is_blank()) { return true }
+    if not reader.row.all(cell => cell.is_blank()) { return true }
   }
 
   false

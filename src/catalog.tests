@@ -23,7 +23,7 @@ test "one bad row refuses the whole catalog" {
     "b,1,1,1,maybe",
     "b,1,1",
     "b,1,1,1,yes,",
-    ",,",
+    ",,1",
   )
   expect Catalog.from_csv("{header}a,0,0,0,no\n{row}\n") fails InvalidCatalog { .. }
 }
