@@ -1,4 +1,5 @@
 // Starts the real main with each setting of TOKENS.
+import json
 import server/scenarios { Checkpoint, checkpoint, kill, start }
 import ./scenes { send, with_server }
 
@@ -36,5 +37,55 @@ test "a token may have 1,018 bytes, and needn't be ASCII" {
   with_server(() => {
     _ = restart_with("ann:{token}")
     expect send("later", "LOGIN {token}{line_end}") == "OK ann"
+  })
+}
+
+// Only the JSON form can have a comma or a quote.
+table Piece       | text: Str | splits_words: Bool | needs_json: Bool {
+  letter          | "x"       | false              | false
+  colon           | ":"       | false              | false
+  brace           | "}"       | false              | false
+  backslash       | "\\"      | false              | false
+  accent          | "é"       | false              | false
+  no_break        | "\u{a0}"  | false              | false
+  comma           | ","       | false              | true
+  quote           | "\""      | false              | true
+  space           | " "       | true               | false
+  tab             | "\t"      | true               | false
+  line_feed       | "\n"      | true               | false
+  carriage_return | "\r"      | true               | false
+  form_feed       | "\u{c}"   | true               | false
+}
+
+type NearLimit = Int where 1_016 <= it <= 1_020
+type Cut = Int where 0 <= it <= 2
+
+test "either every student can log in, or the server stops and says who couldn't" (
+  pieces: [Piece; 2],
+  cut_at: Cut,
+  size: NearLimit?,
+  is_json: Bool,
+  is_first: Bool,
+) {
+  texts = pieces.map(piece => piece.text)
+  core = "{texts[..cut_at].join("")}k3y9q{texts[cut_at..].join("")}"
+  token = core + "x".repeat((size else core.size) - core.size)
+  var listed: List<(Text, Text)> = [(token, "ann"), ("z7w2p", "bo")]
+  if not is_first { listed.reverse() }
+  setting = if is_json or pieces.any(piece => piece.needs_json) {
+    json.encode(Map.of_pairs(listed))
+  } else {
+    listed.map(((secret, student)) => "{student}:{secret}").join(",")
+  }
+
+  with_server(() => {
+    since = restart_with(setting)
+    if token.size > 1_018 or pieces.any(piece => piece.splits_words) {
+      return expect_refusal(since, "ann", ["k3y9q", "z7w2p", "xxx"])
+    }
+
+    for (secret, student) in listed {
+      expect send("{student}-later", "LOGIN {secret}") == "OK {student}"
+    }
   })
 }
