@@ -19,6 +19,7 @@ The ticket has `RESTORE` bring back *every* detection that had the star, which i
 11. `REJECTALL` and `RESET` change only detections that have the named star as a candidate.
 12. `RESTORE` changes only rejected detections, and gives one no star but the one that it had when I rejected it.
 13. Blank rows and spare columns never stop a catalog from loading, and never change its stars.
+14. If the server starts, each student can log in with their token.
 
 ## Other rules
 - A detection is ambiguous if it has several stars within the match radius, or if its only star is also within the radius of another detection in that image. Being much the nearest doesn't settle it.

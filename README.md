@@ -31,7 +31,7 @@ The replies are:
     2027-01-06T22:15:00.000Z 11.500 ann m1 matched
     BYE
 
-- `TOKENS` has a `name:token` pair for each student, separated by commas. The connection isn't encrypted, so use a trusted network or a tunnel.
+- `TOKENS` has a `name:token` pair for each student, separated by commas. A token is 1 to 1,018 bytes with no spaces, tabs or line breaks, or else the server names its student and stops with exit code 2. The connection isn't encrypted, so use a trusted network or a tunnel.
 - The catalog is a CSV file with the columns `id`, `ra`, `dec`, `mag` and `steady` (yes or no). Any other columns are skipped, and may share a name. A row whose cells are all blank is skipped too, even above the heading. Spaces around an unquoted value or column name are ignored. A million stars load in about a second, and take 300 MB.
 - `--data` is the folder for the histories, which are also held in memory.
 

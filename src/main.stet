@@ -11,9 +11,9 @@ import server/listener
 import server/saved_state
 import ./catalog { Catalog }
 import ./commands
-import ./stars { Name }
 import ./state { database }
 import ./talk
+import ./tokens { load_tokens }
 
 // There's just one way to write to the histories, so the claims along it cover all that's saved.
 claim never uses saved_state.Database.change except [commands.save]
@@ -32,15 +32,6 @@ fn load_catalog(file: cli.File) -> Catalog {
   }
 
   Catalog.from_csv(text) catch e { fail config.exit_error(2, "bad catalog: {e.problem}") }
-}
-
-fn load_tokens() -> config.Tokens {
-  tokens = config.tokens_from_env("TOKENS")
-  if tokens.names().any(name => Name.of(name) is none) {
-    fail config.exit_error(2, "a name in TOKENS must be 1 to 64 ASCII characters, and no spaces")
-  }
-
-  tokens
 }
 
 fn run_listener(address: net.Address, tokens: config.Tokens, catalog: Catalog) {

@@ -9,6 +9,9 @@ import ./sky { Arcseconds, Cone, Position, Radius }
 import ./stars { Name }
 import ./variations { RunLength }
 
+pub const max_line_size = 1_024
+pub const max_token_size = max_line_size - "LOGIN ".size
+
 const default_page_size = 100
 const default_match_radius: Radius = 2
 const default_threshold: Threshold = 0.2
@@ -65,6 +68,12 @@ pub fn parse_login(line: Str) -> Text {
     [verb, token] if verb.equals_no_case_ascii("LOGIN") => token
     else => fail Rejection(:denied, "begin with LOGIN TOKEN")
   }
+}
+
+// Whether a LOGIN with this token would arrive as it was sent.
+pub fn can_send_token(token: Str) -> Bool {
+  received = parse_login("LOGIN {token}") catch _ { return false }
+  received == token and token.size <= max_token_size
 }
 
 pub fn is_only(line: Str, keyword: Str) -> Bool { line.trim().equals_no_case_ascii(keyword) }

@@ -14,7 +14,6 @@ import ./session
 import ./stars { Name }
 import ./state { State }
 
-const max_line_size = 1_024
 const idle_timeout_after_login = 1h
 
 // A student may send this much before reading a reply, which is enough for the largest session.
@@ -127,7 +126,7 @@ fn wait_for_request(edit connection: listener.Connection) -> Text {
 }
 
 fn read_line(edit connection: listener.Connection) -> Text {
-  connection.read_line(max_line_size).utf8_lossy()
+  connection.read_line(protocol.max_line_size).utf8_lossy()
 }
 
 fn send_reply(edit connection: listener.Connection, reply: Str) {

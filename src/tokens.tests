@@ -25,10 +25,23 @@ test "a token that can't be sent stops the server, which names its student" {
     "ann:correct horse battery staple",
     "ann:k3y9q bo:z7w2p",
     "bo:z7w2p,ann:{"x".repeat(1_019)}",
+    "ann:{"x".repeat(20_000)}",
+    "ann:,bo:z7w2p",
+    "ann:k3y9q,ann:a horse",
+    ` {"z7w2p\ud800": "bo", "a horse": "ann"} `,
   )
   with_server(() => expect_refusal(restart_with(setting), "ann", [
     "horse", "k3y9q", "z7w2p", "xxx",
   ]))
+}
+
+test "a malformed setting stops the server, and no token is shown as a name" {
+  setting = each("ann k3y9q:a horse", "k3y9q horse", `'{"k3y9q": "ann"}'`, `{"k3y9q": "ann"`, "")
+  with_server(() => {
+    since = restart_with(setting)
+    expect since.exit_codes() == [2]
+    expect not since.was_logged("k3y9q") and not since.was_logged("horse")
+  })
 }
 
 test "a token may have 1,018 bytes, and needn't be ASCII" {
