@@ -69,11 +69,14 @@ class Client:
         self.socket.sendall(f"{request}\n".encode())
         return self.replies.readline().rstrip("\n")
 
+    def replies_to(self, requests):
+        """Sends them all before reading any reply."""
+        self.socket.sendall("".join(f"{request}\n" for request in requests).encode())
+        return [self.replies.readline().rstrip("\n") for _ in requests]
+
     def send_together(self, requests):
         """Each has to be accepted."""
-        self.socket.sendall("".join(f"{request}\n" for request in requests).encode())
-        for _ in requests:
-            reply = self.replies.readline()
+        for reply in self.replies_to(requests):
             assert reply.startswith("OK"), reply
 
     def fields(self, request):
