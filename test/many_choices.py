@@ -3,7 +3,7 @@
 import random
 import time
 
-from harness import FIELD_COUNT, Client, running, upload
+from harness import FIELD_COUNT, Client, make_field, running, upload, write_catalog
 
 MAX_SECONDS = 5
 
@@ -23,9 +23,9 @@ class Chooser:
     def __init__(self):
         self.client, self.holders, self.stars = Client("ann"), {}, {}
 
-    def ambiguous(self, image):
-        """Returns the image, number and candidates of each ambiguous detection."""
-        rows = [row.split() for row in self.client.rows(f"AMBIGUOUS {image}")]
+    def list(self, listing, image):
+        """Returns the image, number and candidates of each detection that's listed."""
+        rows = [row.split() for row in self.client.rows(f"{listing} {image}")]
         return [(image, row[0], row[4::3]) for row in rows]
 
     def predict(self, image, number, star):
@@ -53,13 +53,35 @@ def check_galactic_center():
     with running("center.csv"):
         chooser = Chooser()
         chooser.client.send_together([upload("deep", places[:FIELD_COUNT])])
-        detections = chooser.ambiguous("deep")
+        detections = chooser.list("AMBIGUOUS", "deep")
         assert 63_000 < len(detections) < 64_000
         chooser.choose(detections, rank=0)
         chooser.choose(detections, rank=1)
 
 
+def check_clumps(image_count, star_count, detection_count):
+    """Fills a session with clumps, each of which has that many stars and detections at one place."""
+    print(f"{image_count} images, in clumps of {star_count} stars and {detection_count} detections")
+    clumps = make_field()[: FIELD_COUNT // image_count // detection_count]
+    images = [f"m{i}".rjust(64, "-") for i in range(image_count)]
+    write_catalog("clumps.csv", clumps * star_count)
+    with running("clumps.csv"):
+        chooser = Chooser()
+        chooser.client.send_together([upload(image, clumps * detection_count) for image in images])
+        listing = "MATCHES" if star_count == detection_count == 1 else "AMBIGUOUS"
+        detections = [detection for image in images for detection in chooser.list(listing, image)]
+        random.Random(1).shuffle(detections)
+        for rank in {0, star_count - 1}:
+            chooser.choose(detections, rank)
+        rejections = [f"REJECT {image} {number}" for image, number, _ in detections]
+        check_quick("rejections", chooser.client, rejections, ["OK"] * FIELD_COUNT)
+
+
 def main():
+    for image_count in [1, 1000]:
+        for star_count in [1, 5]:
+            for detection_count in [1, 2, FIELD_COUNT // image_count]:
+                check_clumps(image_count, star_count, detection_count)
     check_galactic_center()
 
 
