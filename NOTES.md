@@ -52,6 +52,7 @@ The ticket has `RESTORE` bring back *every* detection that had the star, which i
 - A connection is closed after a minute of silence before its login, or an hour after. A request has five minutes to arrive.
 - A student can send 16 MiB of requests before reading a reply. A connection is closed if a reply can't be sent for a minute.
 - A session holds 1,000 images, 100,000 detections and 500,000 candidates. A connection has 8 cursors, and a page has up to 10,000 rows. A student has 8 connections, and can commit 2,000,000 readings in all. A request gets 30 seconds of processor time.
+- A `CHOOSE` for each detection of the largest session, all sent at once, takes under 5 seconds in all, whether they're accepted or refused.
 - On the largest session, none of `CURVE`, `VARYING`, `CHOOSEALL`, `REJECTALL`, `RESET` and `RESTORE` takes longer than uploading it did.
 - Students have no share of memory. One student's eight connections can hold over a gigabyte, and the largest histories take 0.5 GB each. On a small server that gets others' uploads and commits refused.
 - It isn't private that someone has a large session. `ERR down` or a slow reply can show that others have uploaded a lot, though not who or what.

@@ -143,5 +143,6 @@ The rest is only tested. That includes reading the catalog and the requests, che
 - src/pipelining.tests sends whole nights before reading any reply.
 - test/full_size.py runs the built server on a million stars and the largest sessions, and when it's short of memory.
 - test/whole_night.py checks that on the largest sessions, none of those six commands takes longer than the uploads did. That doesn't count fetching the rows.
+- test/many_choices.py times a `CHOOSE` and a `REJECT` of every detection in the largest sessions, with few rivals and with many.
 - test/short_of_memory.py sends it random requests, and those six commands, while its memory is full. No test runs out of memory once a commit has begun to be written.
 - test/strangers.py fills it with connections that have no token, and test/wide_radius.py sends it the slowest uploads.

@@ -1,5 +1,6 @@
 // Matches one image's detections to stars. Other modules can't write a match's fields.
 import ./catalog { Catalog }
+import ./holders { Holders }
 import ./rejection { Rejection }
 import ./sky { Cone, Position, Radius }
 import ./stars { Measured, Star }
@@ -90,6 +91,8 @@ fn Match.is_within(self, radius: Radius?, star: Star) -> Bool {
 pub type Matches {
   pub readonly all: List<Frozen<Match>>,
   pub readonly candidate_count: Int,
+  // For each star that several detections could have, the only one that may have it now.
+  contested: Holders,
   last_turn: Int = 0,
 }
   // **One each.** Within one image, no star receives two detections.
@@ -103,6 +106,16 @@ pub type Matches {
   // **Ambiguity.** A match is clear exactly when it has no rival, among stars or detections.
   claim every i, each in @all {
     each.is_clear == is_unrivaled(@all.map(one => one.candidates.value), i)
+  }
+  // `contested` has each star that two detections could have, and is right if either has it.
+  claim every id: Text {
+    every i, each in @all {
+      every j, rival in @all {
+        if i != j and includes(each.candidates, id) and includes(rival.candidates, id) {
+          @contested.get(id) is some(holder) and if each.holds(id) { holder == i }
+        }
+      }
+    }
   }
   // Each rejection has a turn of its own.
   claim 0 <= @last_turn and every i, each in @all {
@@ -129,7 +142,7 @@ pub spec fn Matches.are_fresh_from(
 
 pub fn Matches.count(self, status: Status) -> Size { @all.count(each => each.status() == status) }
 
-// Finds the detection that has this star.
+// Finds the detection that has this star, by looking through them all.
 pub fn Matches.find_holder(self, id: Str) -> Size? { @all.find_where(each => each.holds(id)) }
 
 // Gives a detection one of its candidates, in place of any earlier decision about it.
@@ -149,11 +162,12 @@ pub fn Matches.choose(edit self, index: Int, id: Str) {
   @check_exists(index)
   star = @all[index].candidates.first_where(candidate => candidate.id == id)
     else fail Rejection(:missing, "{id} isn't a candidate for that detection")
-  if @find_holder(id) is some(holder) and holder != index {
+  if @contested.get(id) is some(holder) and holder != index and @all[holder].holds(id) {
     fail Rejection(:taken, "detection {holder + 1} already has {id}")
   }
 
   @all[index].edit_value(each => each.decision = :chosen(star))
+  @contested.update(id, index)
 }
 
 // Leaves a detection out of the calibration and the commit, until it's chosen, reset or restored.
@@ -342,14 +356,18 @@ pub fn match_detections(
   claim if succeeds { result.are_fresh_from(detections, radius, catalog) }
 
   candidates = find_candidates(detections, radius, catalog, max_candidates)
-  is_clear = find_clear(candidates)
+  suitors = find_suitors(candidates)
   all = List.filled_by(detections.size, i => Frozen.of(Match {
     detection: detections[i],
     candidates: Frozen.of(candidates[i]),
-    is_clear: is_clear[i],
+    is_clear: is_only_suitor(suitors, candidates, i),
   }))
 
-  Matches { all, candidate_count: candidates.sum(found => found.size) }
+  Matches {
+    all,
+    candidate_count: candidates.sum(found => found.size),
+    contested: Holders(find_contested(suitors)),
+  }
 }
 
 fn find_candidates(
@@ -415,8 +433,8 @@ spec fn describes(suitors: Map<Text, Suitors>, all: [Candidates], count: Int) ->
     }
 }
 
-fn find_clear(all: [Candidates]) -> List<Bool> {
-  claim result.size == all.size and every i, is_clear in result { is_clear == is_unrivaled(all, i) }
+fn find_suitors(all: [Candidates]) -> Map<Text, Suitors> {
+  claim describes(result, all, all.size)
 
   var suitors = Map<Text, Suitors>()
   for at, candidates in all {
@@ -426,7 +444,21 @@ fn find_clear(all: [Candidates]) -> List<Bool> {
     add_suitor(edit suitors, at, candidates)
   }
 
-  List.filled_by(all.size, at => is_only_suitor(suitors, all, at))
+  suitors
+}
+
+// Returns the stars that have more than one suitor.
+fn find_contested(suitors: Map<Text, Suitors>) -> Set<Text> {
+  claim every id: Text {
+    result.has(id) == (suitors.get(id) is some(found) and found.first != found.last)
+  }
+
+  var ids = Set<Text>()
+  for id, found in suitors {
+    if found.first != found.last { ids.add(id) }
+  }
+
+  ids
 }
 
 fn is_only_suitor(suitors: Map<Text, Suitors>, all: [Candidates], at: Size) -> Bool {
