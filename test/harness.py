@@ -4,12 +4,14 @@ The test runner sets PROGRAM and PORT, and starts each script in an empty folder
 """
 import contextlib
 import os
+import shutil
 import socket
 import subprocess
 import time
 
 PORT = int(os.environ["PORT"])
 STUDENTS = ["ann", "bo", "cy", "di"]
+CLASS = [f"student-{i}" for i in range(200)]
 TAKEN = "2027-01-06T22:15:00.000Z"
 FIELD_COUNT = 100_000
 
@@ -38,8 +40,8 @@ def timed(what):
     print(f"{time.monotonic() - start:6.2f} s  {what}", flush=True)
 
 
-def launch(catalog, port=PORT, **settings):
-    tokens = ",".join(f"{student}:{token(student)}" for student in STUDENTS)
+def launch(catalog, port=PORT, students=STUDENTS, **settings):
+    tokens = ",".join(f"{student}:{token(student)}" for student in students)
     command = [os.environ["PROGRAM"], "--listen", f"127.0.0.1:{port}", "--catalog", catalog]
     environment = {**os.environ, "TOKENS": tokens, **settings}
     return subprocess.Popen(command, env=environment, stdout=subprocess.PIPE, text=True)
@@ -56,6 +58,12 @@ def running(catalog, **settings):
     finally:
         server.kill()
         server.wait()
+
+
+def running_afresh(catalog, **settings):
+    """Like `running`, but with no saved data."""
+    shutil.rmtree("data", ignore_errors=True)
+    return running(catalog, **settings)
 
 
 class Client:
@@ -93,6 +101,6 @@ class Client:
                 return rows
 
 
-def upload(image, places, radius=2, taken=TAKEN):
-    lines = "".join(f"{ra} {dec} 10.5\n" for ra, dec in places)
+def upload(image, places, radius=2, taken=TAKEN, magnitude=10.5):
+    lines = "".join(f"{ra} {dec} {magnitude}\n" for ra, dec in places)
     return f"UPLOAD {image} {taken} {radius}\n{lines}END"
