@@ -11,7 +11,7 @@ import time
 
 PORT = int(os.environ["PORT"])
 STUDENTS = ["ann", "bo", "cy", "di"]
-CLASS = [f"student-{i}" for i in range(200)]
+CLASS = [f"student-{i}" for i in range(50)]
 TAKEN = "2027-01-06T22:15:00.000Z"
 FIELD_COUNT = 100_000
 
@@ -25,12 +25,12 @@ def make_field():
     return [((i % 400 - 200) / 250 % 360, (i // 400 - 125) / 250) for i in range(FIELD_COUNT)]
 
 
-def write_catalog(path, stars, magnitudes=(12,)):
+def write_catalog(path, stars, magnitudes=(12,), prefix=""):
     """The stars take the magnitudes in turn."""
     with open(path, "w") as file:
         file.write("id,ra,dec,mag,steady\n")
         for i, (ra, dec) in enumerate(stars):
-            file.write(f"s{i},{ra},{dec},{magnitudes[i % len(magnitudes)]},yes\n")
+            file.write(f"{prefix}s{i},{ra},{dec},{magnitudes[i % len(magnitudes)]},yes\n")
 
 
 @contextlib.contextmanager

@@ -1,0 +1,71 @@
+#!/usr/bin/env python3
+"""Fills the built server with all sorts of uploads, and checks that each can then be committed."""
+import itertools
+import random
+from concurrent.futures import ThreadPoolExecutor
+
+from harness import CLASS, FIELD_COUNT, Client, make_field, running_afresh, upload, write_catalog
+
+FIELD = make_field()
+image_numbers = itertools.count()
+
+
+class Student:
+    def __init__(self, name, image_prefix=""):
+        self.client, self.image_prefix, self.images = Client(name), image_prefix, {}
+
+    def detection_count(self):
+        return sum(self.images.values())
+
+    def try_upload(self, size):
+        image = f"{self.image_prefix}m{next(image_numbers)}"
+        reply = self.client.send(upload(image, FIELD[:size]))
+        if reply == "ERR down the server is short of memory":
+            return False
+        assert reply.startswith("OK"), reply
+        self.images[image] = size
+        return True
+
+    def commit(self):
+        reply = self.client.send("COMMIT")
+        assert reply == f"OK images={len(self.images)} readings={self.detection_count()} undecided=0", reply
+        self.images = {}
+
+
+def fill(students, size, rng):
+    """Uploads ever smaller images, a few at a time, until the smallest that can be committed is refused."""
+    with ThreadPoolExecutor() as pool:
+        while size >= 3:
+            ready = [student for student in students if student.detection_count() + size <= FIELD_COUNT]
+            if not all(list(pool.map(lambda student: student.try_upload(size), rng.sample(ready, rng.randint(1, 3))))):
+                size //= 2
+
+
+def check_nights(seed, memory, prefix, largest_sizes):
+    """Each night has its own largest image, and begins with the histories of those before it."""
+    rng, names = random.Random(seed), [(prefix + name)[-64:] for name in CLASS[:20]]
+    write_catalog("field.csv", FIELD, prefix=prefix)
+    with running_afresh("field.csv", students=names, STET_MEMORY=memory):
+        students = [Student(name, prefix) for name in names]
+        for size in largest_sizes:
+            fill(students, size, rng)
+            waiting = [student for student in students if student.images]
+            print(f"{sum(student.detection_count() for student in waiting)} detections in {memory}", flush=True)
+            assert waiting
+
+            # The largest commit has the least room if it goes first, unless the histories outgrow
+            # the sessions that they replace.
+            waiting.sort(key=Student.detection_count)
+            largest = waiting.pop()
+            rng.shuffle(waiting)
+            for student in rng.choice([[largest] + waiting, waiting + [largest]]):
+                student.commit()
+
+
+def main():
+    for seed, (memory, prefix) in enumerate(itertools.product(["128M", "256M"], ["", "x" * 58])):
+        check_nights(seed, memory, prefix, [100_000, 1_000, 20_000])
+
+
+if __name__ == "__main__":
+    main()
