@@ -20,6 +20,7 @@ The ticket has `RESTORE` bring back *every* detection that had the star, which i
 12. `RESTORE` changes only rejected detections, and gives one no star but the one that it had when I rejected it.
 13. Blank rows and spare columns never stop a catalog from loading, and never change its stars.
 14. If the server starts, each student can log in with their token.
+15. The server never accepts so many uploads that they leave no room to commit them, one at a time.
 
 ## Other rules
 - A detection is ambiguous if it has several stars within the match radius, or if its only star is also within the radius of another detection in that image. Being much the nearest doesn't settle it.
@@ -56,4 +57,4 @@ The ticket has `RESTORE` bring back *every* detection that had the star, which i
 - On the largest session, none of `CURVE`, `VARYING`, `CHOOSEALL`, `REJECTALL`, `RESET` and `RESTORE` takes longer than uploading it did.
 - Students have no share of memory. One student's eight connections can hold over a gigabyte, and the largest histories take 0.5 GB each. On a small server that gets others' uploads and commits refused.
 - It isn't private that someone has a large session. `ERR down` or a slow reply can show that others have uploaded a lot, though not who or what.
-- If memory runs short while a request is being worked out, it gets `ERR down` and the session is kept. A commit that had begun to be written gets `ERR unsure` instead. Uploads are refused once memory is 70% full. Near that point, reading a large upload or fetching a large page may close the connection.
+- If memory runs short while a request is being worked out, it gets `ERR down` and the session is kept. A commit that had begun to be written gets `ERR unsure` instead. An upload is refused if memory would be 70% full, counting the room that's kept for commits. If that much is really in use, reading a large upload or fetching a large page may close the connection.

@@ -2,7 +2,6 @@
 import cores
 import error
 import tasks
-import server/config
 import server/listener
 import server/rules
 import server/saved_state { Database }
@@ -13,6 +12,7 @@ import ./history { History }
 import ./listings
 import ./protocol { Request }
 import ./rejection { Rejection }
+import ./room { Account, Room, cost_to_commit }
 import ./rows
 import ./session { Session }
 import ./stars { Name }
@@ -21,9 +21,14 @@ import ./submission { Submission }
 import ./variations
 
 // All that a connection remembers. No other connection can reach it.
-pub type Client { student: Name, session: Session = Session(), cursors: Cursors = Cursors() }
+pub type Client {
+  student: Name,
+  account: Account,
+  session: Session = Session(),
+  cursors: Cursors = Cursors(),
+}
 
-pub fn Client.new(student: Name) -> Client { Client { student } }
+pub fn Client.new(student: Name, account: Account) -> Client { Client { student, account } }
 
 // Calls `run`. Saving a commit takes much memory, and can't be done in `compute`. So a commit gets
 // its own task and a copy of the client, and running out of memory ends only that task.
@@ -54,8 +59,9 @@ pub fn Client.reply_to(edit self, request: Request, now: Moment, catalog: Catalo
 // Returns the reply. Keep the list of ports short, since any other could carry one client's
 // detections to the next.
 pub fn Client.run(edit self, request: Request, now: Moment, catalog: Catalog) -> Text
-    uses tasks, Log, Random, saved_state.Store {
-  // **Privacy.** Clients share only the store, which nothing but a COMMIT writes to.
+    uses tasks, Log, Random, Room, saved_state.Store {
+  // **Privacy.** Clients share only Room, which holds just sizes, and the store, which nothing but
+  // a COMMIT writes to.
   claim never uses saved_state.Store except [Database.state, save]
   claim never uses Log except [save]
   claim before save(_, _) { request is :commit }
@@ -153,9 +159,10 @@ pub fn Client.run(edit self, request: Request, now: Moment, catalog: Catalog) ->
       database.state().check_not_committed(@student, upload.taken, upload.name)
       upload.check_not_in_future(now)
       prepared = compute(() => @session.prepare(upload, catalog))
+      if not Room.try_reserve(@account, cost_to_commit(@student, prepared)) {
+        fail short_of_memory()
+      }
 
-      // If sessions grew much past this point, the store would refuse every commit.
-      if not config.has_memory_for_growth() { fail short_of_memory() }
       image = prepared.into_owned()
       reply = "OK {rows.summary(image)}"
       prove image.name == upload.name  // `prepare` found that this name is free.
@@ -202,6 +209,7 @@ pub fn Client.run(edit self, request: Request, now: Moment, catalog: Catalog) ->
       "OK restored={count}"
     }
     :discard(name) => {
+      Room.release(@account, cost_to_commit(@student, @session.image(name)))
       @session.discard(name)
       "OK"
     }
@@ -271,6 +279,7 @@ fn Client.commit(edit self) -> Text {
   readings = submissions.sum(each => each.readings.size)
   undecided = @session.images.sum(image => image.matches.count(:ambiguous))
   @session = Session()
+  Room.release_all(@account)
   "OK images={submissions.size} readings={readings} undecided={undecided}"
 }
 

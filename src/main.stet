@@ -11,6 +11,7 @@ import server/listener
 import server/saved_state
 import ./catalog { Catalog }
 import ./commands
+import ./room { Ledger, Room }
 import ./state { database }
 import ./talk
 import ./tokens { load_tokens }
@@ -54,7 +55,7 @@ fn main() {
   tokens = load_tokens()
   catalog = load_catalog(options.catalog)
   data: Path = options.data?.path() else "data"
-  with saved_state.Store = database.open_in(data) {
+  with saved_state.Store = database.open_in(data), Room = Ledger() {
     database.upkeep().run(() => run_listener(options.listen, tokens, catalog))
   }
 }

@@ -10,6 +10,7 @@ import ./commands { Client }
 import ./matching { Detection }
 import ./protocol { Request }
 import ./rejection { Rejection }
+import ./room { Lease, Room }
 import ./session
 import ./stars { Name }
 import ./state { State }
@@ -53,7 +54,7 @@ pub fn handle_connection(
 }
 
 fn serve_student(edit connection: listener.Connection, student: Name, catalog: Catalog)
-    uses network.io, tasks, Clock, Log, Random, saved_state.Store {
+    uses network.io, tasks, Clock, Log, Random, Room, saved_state.Store {
   // Replies go only to this connection, and only requests reach the store.
   claim never uses network.io except [
     listener.Connection.send_while_reading,
@@ -63,7 +64,8 @@ fn serve_student(edit connection: listener.Connection, student: Name, catalog: C
 
   connection.idle_timeout = idle_timeout_after_login
   send_reply(edit connection, "OK {student}")
-  var client = Client(student)
+  lease = Lease()
+  var client = Client(student, lease.account)
   loop {
     line = wait_for_request(edit connection)
     if protocol.is_only(line, "QUIT") { return send_reply(edit connection, "BYE") }

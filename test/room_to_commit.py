@@ -62,7 +62,30 @@ def check_nights(seed, memory, prefix, largest_sizes):
                 student.commit()
 
 
+def check_room_comes_back():
+    """This many uploads only fit if none goes on holding room once it's refused or gone."""
+    write_catalog("field.csv", FIELD[:20_000])
+    with running_afresh("field.csv", STET_MEMORY="64M"):
+        student = Student("ann", "x" * 58)
+        for _ in range(20):
+            assert not student.try_upload(FIELD_COUNT)
+            assert student.try_upload(20_000)
+            image, _ = student.images.popitem()
+            assert student.client.send(f"DISCARD {image}") == "OK"
+
+        for ending in ["QUIT", "x" * 2_000] * 20:
+            leaver = Student("bo", "x" * 58)
+            assert leaver.try_upload(20_000)
+            assert leaver.client.send(ending).startswith("BYE")
+            assert leaver.client.replies.read() == ""
+
+        # Only three of these match a star, so the histories stay small.
+        for i in range(20):
+            student.client.send_together([upload(f"m{i}", FIELD[:3] + FIELD[-20_000:]), "COMMIT"])
+
+
 def main():
+    check_room_comes_back()
     for seed, (memory, prefix) in enumerate(itertools.product(["128M", "256M"], ["", "x" * 58])):
         check_nights(seed, memory, prefix, [100_000, 1_000, 20_000])
 
