@@ -11,20 +11,26 @@ image_numbers = itertools.count()
 
 
 class Student:
-    def __init__(self, name, image_prefix=""):
-        self.client, self.image_prefix, self.images = Client(name), image_prefix, {}
+    def __init__(self, name, prefix=""):
+        self.client, self.prefix, self.images = Client(name), prefix, {}
 
     def detection_count(self):
         return sum(self.images.values())
 
     def try_upload(self, size):
-        image = f"{self.image_prefix}m{next(image_numbers)}"
+        image = f"{self.prefix}m{next(image_numbers)}"
         reply = self.client.send(upload(image, FIELD[:size]))
         if reply == "ERR down the server is short of memory":
             return False
         assert reply.startswith("OK"), reply
         self.images[image] = size
         return True
+
+    def choose_most(self):
+        """Each of these matches is clear, so this only moves the session about in memory."""
+        self.client.send_together(
+            [f"CHOOSE {image} {i + 1} {self.prefix}s{i}" for image, size in self.images.items() for i in range(size) if i % 10]
+        )
 
     def commit(self):
         reply = self.client.send("COMMIT")
@@ -37,7 +43,10 @@ def fill(students, size, rng):
     with ThreadPoolExecutor() as pool:
         while size >= 3:
             ready = [student for student in students if student.detection_count() + size <= FIELD_COUNT]
-            if not all(list(pool.map(lambda student: student.try_upload(size), rng.sample(ready, rng.randint(1, 3))))):
+
+            # NOTES.md lets a large upload lose its connection, if others fill memory while it's being read.
+            uploaders = rng.sample(ready, rng.randint(1, 3) if size <= 5_000 else 1)
+            if not all(list(pool.map(lambda student: student.try_upload(size), uploaders))):
                 size //= 2
 
 
@@ -47,11 +56,17 @@ def check_nights(seed, memory, prefix, largest_sizes):
     write_catalog("field.csv", FIELD, prefix=prefix)
     with running_afresh("field.csv", students=names, STET_MEMORY=memory):
         students = [Student(name, prefix) for name in names]
-        for size in largest_sizes:
+        for night, size in enumerate(largest_sizes):
             fill(students, size, rng)
             waiting = [student for student in students if student.images]
             print(f"{sum(student.detection_count() for student in waiting)} detections in {memory}", flush=True)
-            assert waiting
+            if not waiting:
+                assert night >= 2  # The histories have filled the server.
+                break
+
+            if night == 1:
+                for student in waiting:
+                    student.choose_most()
 
             # The largest commit has the least room if it goes first, unless the histories outgrow
             # the sessions that they replace.
