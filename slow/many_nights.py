@@ -11,7 +11,22 @@ os.environ.setdefault("PROGRAM", os.path.abspath("tmp/main"))
 os.environ.setdefault("PORT", "7071")
 sys.path.append(os.path.abspath("test"))
 
-from room_to_commit import check_nights
+from harness import CLASS, FIELD_COUNT, running_afresh, write_catalog
+from room_to_commit import FIELD, Student, check_nights
+
+
+def check_lone_sessions(memory, prefix):
+    """Each student commits before the next uploads, which lets the histories grow the largest."""
+    names, size = [(prefix + name)[-64:] for name in CLASS], FIELD_COUNT
+    write_catalog("field.csv", FIELD, prefix=prefix)
+    with running_afresh("field.csv", students=names, STET_MEMORY=memory):
+        for name in names:
+            student = Student(name, prefix)
+            while size >= 3 and not student.try_upload(size):
+                size //= 2
+            if student.images:
+                student.commit()
+        assert size < FIELD_COUNT
 
 
 def main():
@@ -20,6 +35,8 @@ def main():
         for memory, size in [("512M", 50_000), ("256M", 20_000), ("128M", 5_000)]:
             for seed, prefix in enumerate(["", "x" * 20, "x" * 58, "x" * 58]):
                 check_nights(seed, memory, prefix, [size] * 8)
+        for memory, prefix in [("256M", ""), ("512M", "x" * 20), ("1G", "x" * 58)]:
+            check_lone_sessions(memory, prefix)
 
 
 if __name__ == "__main__":

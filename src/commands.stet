@@ -280,6 +280,7 @@ fn Client.commit(edit self) -> Text {
   undecided = @session.images.sum(image => image.matches.count(:ambiguous))
   @session = Session()
   Room.release_all(@account)
+  Room.grow_histories(submissions.sum(each => room.size_in_histories(@student, each)))
   "OK images={submissions.size} readings={readings} undecided={undecided}"
 }
 

@@ -55,7 +55,7 @@ fn main() {
   tokens = load_tokens()
   catalog = load_catalog(options.catalog)
   data: Path = options.data?.path() else "data"
-  with saved_state.Store = database.open_in(data), Room = Ledger() {
+  with saved_state.Store = database.open_in(data), Room = Ledger(database.state()) {
     database.upkeep().run(() => run_listener(options.listen, tokens, catalog))
   }
 }

@@ -4,39 +4,69 @@ import tasks
 import server/config
 import ./session { Image }
 import ./stars { Name }
+import ./state { State }
+import ./submission { Submission }
 
-// The bytes that a commit takes. `peak` is while it runs, and `lasting` is how much more may be in
-// use afterward, since a history can be larger than the session that it replaces.
-pub type Cost { peak: Int = 0, lasting: Int = 0 }
+// The sizes in this file are in bytes. They were measured, and rounded to the safe side, and
+// test/room_to_commit.py and slow/many_nights.py check them.
+const min_session_size_per_reading = 180
+const max_copied_per_reading = 16 << 10
 
-fn Cost.plus(self, other: Cost) -> Cost {
-  Cost { peak: @peak + other.peak, lasting: @lasting + other.lasting }
+// What readings take in the histories. Each one's key has the names of its star, its student and
+// its image, and `names` is the size of them all.
+fn saved_size(readings: Int, names: Int) -> Int { 24 * readings + names * 4 / 3 }
+
+pub fn size_in_histories(student: Name, submitted: Submission) -> Int {
+  names = submitted.readings.sum(each => each.star.size + student.size + submitted.image.size)
+  saved_size(submitted.readings.size, names)
 }
 
-fn Cost.minus(self, other: Cost) -> Cost {
-  Cost { peak: @peak - other.peak, lasting: @lasting - other.lasting }
+// What a commit takes. `peak` is while it runs, and `lasting` is what the other commits may have to
+// do without, whether they come before it or after.
+pub type Cost { readings: Int = 0, peak: Int = 0, lasting: Int = 0 }
+
+fn Cost.add(edit self, other: Cost) {
+  @readings += other.readings
+  @peak += other.peak
+  @lasting += other.lasting
 }
 
-// An image's part of a commit, at most, whatever is decided about its detections. The numbers were
-// measured and rounded up, and test/room_to_commit.py checks that they're enough.
+fn Cost.subtract(edit self, other: Cost) {
+  @readings -= other.readings
+  @peak -= other.peak
+  @lasting -= other.lasting
+}
+
+// An image's part of a commit, at most, whatever is decided about its detections.
 pub fn cost_to_commit(student: Name, image: Image) -> Cost {
   readings = image.matches.all.size
-
-  // Each reading's key has the names of its star, its student and its image.
-  name_bytes = readings * (student.size + image.name.size)
+  names = readings * (student.size + image.name.size)
     + image.matches.all.sum(each => each.candidates.max_by(star => star.id.size)?.id.size else 0)
+
+  // Until the commit, decisions can spread the session over more memory. Afterward the session is
+  // freed, but its readings are in the histories, where later commits may copy them.
+  growth_before = 64 * readings
+  growth_after = 2 * saved_size(readings, names) - min_session_size_per_reading * readings
   Cost {
-    peak: 2_048 + 450 * readings + 3 * name_bytes,
-    lasting: 1_024 + 32 * readings + name_bytes,
+    readings,
+    peak: 2_048 + 450 * readings + 3 * names,
+    lasting: 1_024 + max(growth_before, growth_after),
   }
 }
 
-// The bytes that have to be free. In the worst order, the largest commit comes last.
-fn room_for(costs: [Cost]) -> Int {
-  costs.sum(cost => cost.lasting) + (costs.map(cost => cost.peak).max() else 0)
+// How much has to be free, for any one of the commits to fit after all the others. Those copy the
+// parts of the histories that they add to, and the store takes a while to free the old ones.
+fn room_for(costs: [Cost], history_size: Int) -> Int {
+  readings = costs.sum(cost => cost.readings)
+  needs = costs.map(
+    last => last.peak + min(history_size, max_copied_per_reading * (readings - last.readings))
+  )
+  costs.sum(cost => cost.lasting) + (needs.max() else 0)
 }
 
-pub shared port Room = Ledger { try_reserve, release, release_all }
+// ## The ledger
+
+pub shared port Room = Ledger { try_reserve, release, release_all, grow_histories }
 
 // Picks out one connection's reservations.
 pub type Account = distinct tasks.Notify
@@ -46,21 +76,30 @@ pub unique type Lease { pub readonly account: Account } cleanup Room.release_all
 
 pub fn Lease.new() -> Lease { Lease { account: Account(tasks.Notify.new()) } }
 
-pub type Ledger { costs: Map<Account, Cost> = Map() }
+pub type Ledger { history_size: Int, costs: Map<Account, Cost> = Map() }
 
-pub fn Ledger.new() -> Ledger { Ledger {} }
+pub fn Ledger.new(state: State) -> Ledger {
+  var names = 0
+  for row in state.readings.all() {
+    (star, _, student, image) = row.key()
+    names += star.size + student.size + image.size
+  }
+
+  Ledger { history_size: saved_size(state.readings.size(), names) }
+}
 
 // Returns false, and reserves nothing, if any session might then have no room for its commit.
 fn Ledger.try_reserve(edit self, account: Account, cost: Cost) -> Bool uses tasks {
-  edit total = @costs.get_or_insert(account, Cost {})
-  total = total.plus(cost)
-  fits = config.has_memory_for_growth(room_for(@costs.values()))
+  @costs.get_or_insert(account, Cost {}).add(cost)
+  fits = config.has_memory_for_growth(room_for(@costs.values(), @history_size))
   if not fits { @release(account, cost) }
   fits
 }
 
 fn Ledger.release(edit self, account: Account, cost: Cost) {
-  if edit @costs.get(account) is some(total) { total = total.minus(cost) }
+  if edit @costs.get(account) is some(total) { total.subtract(cost) }
 }
 
 fn Ledger.release_all(edit self, account: Account) { @costs.swap_remove(account) }
+
+fn Ledger.grow_histories(edit self, size: Int) { @history_size += size }

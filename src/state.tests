@@ -1,5 +1,8 @@
 import ./submission { Accepted }
 
+// For other modules' tests.
+pub fn empty_state() -> State { State {} }
+
 fn one_reading(image: Name, taken: Moment = Moment.epoch()) -> Submission {
   Submission {
     image,
