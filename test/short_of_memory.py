@@ -3,13 +3,13 @@
 import random
 from concurrent.futures import ThreadPoolExecutor
 
-from harness import FIELD_COUNT, STUDENTS, Client, make_field, running, upload, write_catalog
+from harness import FIELD_COUNT, STUDENTS, Client, make_field, running, running_afresh, upload, write_catalog
 
 MEMORY = "256M"
 
 
 def check_largest_commit(field):
-    """It either goes through, or can be sent again once the others have made room."""
+    """It goes through at once, though the others have uploaded all that they can."""
     client = Client("ann")
     assert client.fields(upload("deep", field))["matched"] == str(FIELD_COUNT)
 
@@ -19,8 +19,6 @@ def check_largest_commit(field):
     reply = client.send("COMMIT")
     for other in others:
         assert other.send("DISCARD crowded") == "OK"
-    if reply.startswith("ERR down"):
-        reply = client.send("COMMIT")
     assert reply == f"OK images=1 readings={FIELD_COUNT} undecided=0", reply
 
 
@@ -37,8 +35,11 @@ class Session:
         self.refusals += self.reply.startswith("ERR")
         return self.reply.startswith("OK")
 
+    def cursor(self):
+        return self.reply.split()[1].removeprefix("cursor=")
+
     def close_cursor(self):
-        assert self.is_done(f"CLOSE {self.reply.split()[1].removeprefix('cursor=')}")
+        assert self.is_done(f"CLOSE {self.cursor()}")
 
     def take_step(self, name, field, rng):
         """Returns the images that this step committed."""
@@ -111,14 +112,51 @@ def check_whole_nights(field):
     assert slip.client.send("RESET s0") == f"OK reset={left}"
 
 
+class Hoarders:
+    """Connections that fill memory with cursors, which unlike uploads leave no room for commits."""
+
+    def __init__(self, field):
+        self.sessions, self.cursors = [Session(student) for student in STUDENTS for _ in range(3)], []
+        assert all(session.is_done(upload("wide", field[:1], radius=3_000)) for session in self.sessions)
+
+    def fill_memory(self):
+        for session in self.sessions * 8:
+            if not session.is_done("AMBIGUOUS wide"):
+                return
+            self.cursors.append((session, session.cursor()))
+        raise AssertionError("memory never filled")
+
+    def close_cursors(self):
+        assert all(session.is_done(f"CLOSE {cursor}") for session, cursor in self.cursors)
+
+
+def check_most_rivals(field):
+    """Every detection can be decided while cursors fill memory, and committed once they're closed."""
+    client, hoarders = Client("ann"), Hoarders(field)
+    pairs, references = field[:49_000], field[-3:]
+    assert client.fields(upload("rivals", pairs * 2 + references))["ambiguous"] == str(2 * len(pairs))
+    hoarders.fill_memory()
+
+    for i in range(0, len(pairs), 1_000):
+        batch = range(i, i + 1_000)
+        client.send_together([f"CHOOSE rivals {j + 1} s{j}" for j in batch])
+        replies = client.replies_to([f"CHOOSE rivals {len(pairs) + j + 1} s{j}" for j in batch])
+        assert replies == [f"ERR taken detection {j + 1} already has s{j}" for j in batch]
+
+    assert client.send("COMMIT").startswith("ERR down")
+    hoarders.close_cursors()
+    assert client.send("COMMIT") == f"OK images=1 readings={len(pairs) + 3} undecided={len(pairs)}"
+
+
 def check_most_candidates(field):
     """Deciding a detection takes next to no memory, even if the whole catalog is its candidates."""
-    client = Client("ann")
+    client, hoarders = Client("ann"), Hoarders(field)
     assert client.fields(upload("wide", field[:1], radius=648000))["ambiguous"] == "1"
 
     # Small uploads fill memory further than large ones.
     others = [Session(student) for student in STUDENTS for _ in range(3)]
     assert not all(other.is_done(upload(f"m{i}", field[:5_000])) for other in others for i in range(20))
+    hoarders.fill_memory()
 
     assert client.send("CHOOSEALL s0") == "OK chosen=1 held=0 crowded=0 absent=0"
     assert client.send("REJECTALL s0") == "OK rejected=1"
@@ -136,9 +174,12 @@ def main():
     write_catalog("dense.csv", field * 5)
     with running("dense.csv", STET_MEMORY="400M"):
         check_most_candidates(field)
+    write_catalog("rivals.csv", field + field[:-3] * 4)
+    with running("rivals.csv", STET_MEMORY="400M"):
+        check_most_rivals(field)
 
     write_catalog("field.csv", field)
-    with running("field.csv", STET_MEMORY=MEMORY):
+    with running_afresh("field.csv", STET_MEMORY=MEMORY):
         check_largest_commit(field)
     with running("field.csv", STET_MEMORY=MEMORY):
         committed = check_random_requests(field)
