@@ -1,9 +1,7 @@
 # Notes
 
 ## Open questions about the spec
-The ticket has `RESTORE` bring back *every* detection that had the star, which in two cases would break rule 2. Rule 2 is kept, so are these the right detections to leave out?
-- Another detection in that image has been given the star since. Today it keeps the star, and nothing comes back in that image.
-- Several rejected detections in one image each had the star in turn. Today the one that had it last comes back, so `RESTORE` always undoes a `REJECTALL` that was just sent.
+Should rule 13 cover a spare cell that makes the file invalid CSV or UTF-8, such as an unquoted `5" away`? Today that stops the server, since a stray quote leaves it unclear where the row's cells end.
 
 ## Rules that must always hold
 1. A search finds the same stars as a full scan, even at the poles and where right ascension wraps around.
@@ -41,6 +39,7 @@ The ticket has `RESTORE` bring back *every* detection that had the star, which i
 - A clear match is marked `matched` even if it was chosen, as when it's brought back after a rejection.
 - A rejected detection isn't a contender, so `CHOOSEALL` can give its star to the one rival that's left, even after `REJECTALL`.
 - A rejection remembers the star that the detection had, if it had one, until `CHOOSE`, `RESET` or `RESTORE` ends it. Rejecting it again changes nothing.
+- `RESTORE` gives way to rule 2. A detection that has been given the star since keeps it, and of several rejected ones that had it, the last comes back.
 - A detection that `RESTORE` leaves out because of rule 2 isn't counted, and isn't an error. It stays rejected and still remembers its star, so a later `RESTORE` can bring it back.
 - `CHOOSEALL`'s radius has the same range and rounding as a match radius. One that's wider than an upload's adds no candidates.
 - One bad line refuses a whole upload. One bad row or repeated id in the catalog stops the server from starting, with exit code 2.
@@ -50,11 +49,13 @@ The ticket has `RESTORE` bring back *every* detection that had the star, which i
 - A cursor gives the rows that there were when it was opened.
 - A star keeps its history if a later catalog leaves it out, but only `HISTORY` can then name it.
 - A refused request changes nothing. `ERR unsure` isn't a refusal, since that commit may have been saved. A failed login or a line of over 1,024 bytes also closes the connection.
+- After too many wrong tokens from one address, a token of under 16 bytes is refused there for a while, even if it's right.
 - A connection is closed after a minute of silence before its login, or an hour after. A request has five minutes to arrive.
 - A student can send 16 MiB of requests before reading a reply. A connection is closed if a reply can't be sent for a minute.
 - A session holds 1,000 images, 100,000 detections and 500,000 candidates. A connection has 8 cursors, and a page has up to 10,000 rows. A student has 8 connections, and can commit 2,000,000 readings in all. A request gets 30 seconds of processor time.
 - A `CHOOSE` for each detection of the largest session, all sent at once, takes under 5 seconds in all, whether they're accepted or refused.
 - On the largest session, none of `CURVE`, `VARYING`, `CHOOSEALL`, `REJECTALL`, `RESET` and `RESTORE` takes longer than uploading it did.
-- Students have no share of memory. One student's eight connections can hold over a gigabyte, and the largest histories take 0.5 GB each. On a small server that gets others' uploads and commits refused.
+- Students have no share of memory. One student's eight connections can hold over a gigabyte, and the largest histories take 0.5 GB each. On a small server that gets others' uploads refused, and their commits too if it's held by cursors.
+- Room is kept for every detection in a session, even one that's unmatched or rejected, until its image is committed or discarded or its connection ends.
 - It isn't private that someone has a large session. `ERR down` or a slow reply can show that others have uploaded a lot, though not who or what.
 - If memory runs short while a request is being worked out, it gets `ERR down` and the session is kept. A commit that had begun to be written gets `ERR unsure` instead. An upload is refused if memory would be 70% full, counting the room that's kept for commits. If that much is really in use, reading a large upload or fetching a large page may close the connection.

@@ -35,6 +35,15 @@ The replies are:
 - The catalog is a CSV file with the columns `id`, `ra`, `dec`, `mag` and `steady` (yes or no). Any other columns are skipped, and may share a name. A row whose cells are all blank is skipped too, even above the heading. Spaces around an unquoted value or column name are ignored. A million stars load in about a second, and take 300 MB.
 - `--data` is the folder for the histories, which are also held in memory.
 
+## Memory
+Set the server's memory with `STET_MEMORY`, as in `STET_MEMORY=2G`. Without that, its limit is the container's, or else all of the machine's memory.
+
+The server keeps room to commit all that it has accepted, one session at a time and in any order. An upload that would take that room gets `ERR down the server is short of memory`. Send it again once others have committed or discarded their images, or give the server more memory.
+
+With 100,000 stars, short names and no histories, about 4 sessions of 100,000 detections fit in 256M, 11 in 512M and 24 in 1G. Long names for stars, students and images take more room, and the longest leave space for under half as many. A saved reading takes 40 to 280 bytes, depending on its names. Allow twice that, since commits copy parts of the histories. Once those take about a third of the memory, a large session only fits by itself.
+
+**Open cursors, or other requests that are running at the same time, can still get a commit refused** with `ERR down`. The session is kept. Have everyone `CLOSE` their cursors or fetch them to the end, and send the commits again, one at a time. If it keeps happening, raise `STET_MEMORY`, but commit first, since a restart ends every session.
+
 ## The protocol
 A request is a line of words. The reply is `OK …` or `ERR code explanation`, and src/rejection.stet lists the codes. Positions are in degrees, and radii and separations are in arcseconds.
 
@@ -111,7 +120,7 @@ The numbers are those of the rules in NOTES.md. Where a rule says what a request
 2. **One each.** Within one image, no star receives two detections, whatever is chosen or rejected.
 3. **Choices.** An upload's candidates are what a search finds around its own detections, at its own radius, and none starts out decided. `CHOOSE` and `REJECT` decide only the detection that they name, and the only other requests that change a decision are those in 9, 11 and 12. A commit adds to the histories exactly the clear matches that aren't rejected and the chosen ones, each to its own star. Each has its measured magnitude plus the offset, and is stored as chosen exactly if it was ambiguous.
 4. **Offsets.** Each clear match to a steady star has exactly one vote unless it's rejected, and nothing else has any. The offset is a median of the votes, so if most of them agree to within a range, it's in that range.
-5. **Privacy.** No request but `COMMIT` writes to the store. The compiler checks that a request uses no other shared state, no file and no connection. An upload does ask how full memory is. That the replies don't otherwise depend on another connection's uncommitted work is only tested.
+5. **Privacy.** No request but `COMMIT` writes to the store. The compiler checks that a request uses no file and no connection, and no other shared state but the count of the memory that's kept for commits, which holds only sizes. An upload also asks how full memory is. That the replies don't otherwise depend on another connection's uncommitted work is only tested.
 6. **Commits.** `COMMIT` sends all of the session's images and no others to the store as one change, under the name of the student who logged in. It's confirmed, and the session is emptied, exactly when the store confirms that change. The histories refuse it exactly when an image would be added twice, or the student's count of readings would go over the quota. No change alters or removes an earlier reading. That the store saves a change whole or not at all, and keeps it through a crash, is only tested.
 7. **Times.** No image enters a session with a time more than 10 minutes ahead of the clock. Reading the server's clock, once `END` has arrived, is only tested.
 8. The rule on spaces in the catalog is only tested.
@@ -119,6 +128,8 @@ The numbers are those of the rules in NOTES.md. Where a rule says what a request
 10. **Curves.** A star's curve has each reading that a successful commit would then add to its history, just once and with the same magnitude and mark, and has no others. Its order, and what it shows when an image can't be calibrated, are only tested.
 11. **Rejecting and resetting by star.** `REJECTALL` rejects exactly the detections that have the star, and `RESET` leaves undecided all those that have it as a candidate. Neither changes any other detection.
 12. **Restoring.** `REJECT` and `REJECTALL` record the star that a detection had, and rejecting it again changes nothing. In each image where no detection has the star, `RESTORE` gives it back to a rejected detection that had it, if there is one. If there are several, it picks the one that was rejected last. It changes no other detection. Straight after a `REJECTALL`, it brings back all of that star's readings, each matched or chosen as before.
+
+Rules 13 to 15, on blank rows and spare columns, tokens and room to commit, are only tested. The room that's kept is an estimate, from measurements of the store.
 
 For `VARYING`, it's proved that the longest run in a list of magnitudes is measured correctly. Gathering each star's magnitudes, choosing which stars to list and the rest of a row are only tested.
 
@@ -138,11 +149,13 @@ The rest is only tested. That includes reading the catalog and the requests, che
 - src/privacy.tests plays a night with and without one student's uncommitted work, including refused commits, and compares every byte that the others are sent. It doesn't cover how long a reply takes, or a server that's short of memory.
 - src/main.tests commits through crashes, power losses and a bad disk, including with a retry and with two students at once.
 - src/limits.tests tries the protocol's limits from both sides.
-- src/catalog.tests reads random catalogs, with and without spaces around their cells (rule 8).
+- src/catalog.tests reads random catalogs, with blank rows and spare columns, and with and without spaces around their cells (rules 8 and 13).
+- src/tokens.tests starts the server with random tokens, and checks that it either lets each student in or stops and says whose token is wrong (rule 14).
 - src/future.tests tries times on both sides of the 10 minutes, and a clock that's set back.
 - src/pipelining.tests sends whole nights before reading any reply.
 - test/full_size.py runs the built server on a million stars and the largest sessions, and when it's short of memory.
 - test/whole_night.py checks that on the largest sessions, none of those six commands takes longer than the uploads did. That doesn't count fetching the rows.
 - test/many_choices.py times a `CHOOSE` and a `REJECT` of every detection in the largest sessions, with few rivals and with many.
+- test/full_class.py and test/room_to_commit.py fill it with uploads and then commit them all (rule 15). slow/many_nights.py goes on until the histories are large. It takes a few minutes, so run it by hand after changing src/room.stet, what's saved or the version of Stet.
 - test/short_of_memory.py sends it random requests, and those six commands, while its memory is full. No test runs out of memory once a commit has begun to be written.
 - test/strangers.py fills it with connections that have no token, and test/wide_radius.py sends it the slowest uploads.
