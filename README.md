@@ -32,7 +32,7 @@ The replies are:
     BYE
 
 - `TOKENS` has a `name:token` pair for each student, separated by commas. A token is 1 to 1,018 bytes with no spaces, tabs or line breaks, or else the server names its student and stops with exit code 2. The connection isn't encrypted, so use a trusted network or a tunnel.
-- The catalog is a CSV file with the columns `id`, `ra`, `dec`, `mag` and `steady` (yes or no). Any other columns are skipped, and may share a name. A row whose cells are all blank is skipped too, even above the heading. Spaces around an unquoted value or column name are ignored. A million stars load in about a second, and take 300 MB.
+- The catalog is a CSV file with the columns `id`, `ra`, `dec`, `mag` and `steady` (yes or no). Any other columns are skipped, and may share a name, but the whole file has to be valid CSV in UTF-8. A row whose cells are all blank is skipped too, even above the heading. Spaces around an unquoted value or column name are ignored. A million stars load in about a second, and take 300 MB.
 - `--data` is the folder for the histories, which are also held in memory.
 
 ## Memory
@@ -67,7 +67,7 @@ A request is a line of words. The reply is `OK …` or `ERR code explanation`, a
 | `RESET star` | Puts every detection that has the star as a candidate back as it was uploaded, even one that was given another star. `OK reset=N` counts those that were shown as chosen or rejected. |
 | `RESTORE star` | Brings back the rejected detections that had the star when they were rejected, each `matched` or `chosen` as before, and keeps all other choices. It replies with `OK restored=N`. |
 | `DISCARD image` | Removes an image from the session. |
-| `COMMIT` | Adds the accepted readings of all the session's images to the histories, and empties the session. Undecided detections are left out for good. |
+| `COMMIT` | Adds the accepted readings of all the session's images to the histories, and empties the session. Undecided detections are counted in the reply, and left out for good. |
 | `HISTORY star` | Opens a cursor of `time magnitude student image matched` (or `chosen`), oldest first. |
 | `FETCH cursor [rows]` | Replies with `OK rows=N left=M`, and then N rows (up to 100 by default). The cursor closes when none are left. |
 | `CLOSE cursor` | Closes a cursor early. |
@@ -88,7 +88,7 @@ If a `COMMIT` gets `ERR unsure` or no reply, it's safe to send it again, or to u
 
 - A star's *readings* are its matched and chosen detections, oldest first, and then by image name. A curve shows `-` for the magnitude if the image can't be calibrated.
 - A *run* is consecutive readings that are all brighter, or all fainter, than the catalog by at least the threshold (0.2 by default). `VARYING` skips uncalibrated images altogether, and neither they nor images that lack the star break a run. A row's count and its last three magnitudes cover all of the star's calibrated readings. Steady stars are listed too.
-- An image's *contenders* are its still ambiguous detections that have the star as a candidate. With a radius, the separation that's shown must also be at most that. `CHOOSEALL` counts an image as `held` if a detection already has the star. Otherwise it's `chosen` if there's one contender, `crowded` if there are several, and `absent` if there are none. **A sole contender gets the star even if it's nearer to another,** so give a radius if only one of a pair may have been detected.
+- An image's *contenders* are its still ambiguous detections that have the star as a candidate. A rejected one doesn't count, so the rival that's left can get the star, even after a `REJECTALL`. With a radius, the separation that's shown must also be at most that. `CHOOSEALL` counts an image as `held` if a detection already has the star. Otherwise it's `chosen` if there's one contender, `crowded` if there are several, and `absent` if there are none. **A sole contender gets the star even if it's nearer to another,** so give a radius if only one of a pair may have been detected.
 - `RESTORE` takes back a `REJECT` or a `REJECTALL`, and offsets follow. A detection that was ambiguous or unmatched had no star, so it stays rejected. **At most one detection comes back in each image,** since a star can't have two. None does if another has been given the star since, and if several had it in turn, the one that had it last does. `REJECTED` lists those that are left.
 
 sample/whole_night.txt can be sent in place of sample/night.txt above. It uploads three images of mira and the close pair twin-a and twin-b, and only n3 has a detection of twin-b. Here are the rest of its requests, with their replies:
@@ -114,48 +114,30 @@ sample/whole_night.txt can be sent in place of sample/night.txt above. It upload
 Each `RESET` undoes a slip. The first `CHOOSEALL` gave twin-a's detections to twin-b, and `REJECTALL` left too few references. `RESTORE ref-1` would have undone the second too. For a twin it's the safer way back from `REJECTALL`, since `RESET` also drops the choices for both twins.
 
 ## What's proved
-The numbers are those of the rules in NOTES.md. Where a rule says what a request does, it means one that's accepted. That a valid request is accepted is only tested. The *store* is where the histories are saved.
+The compiler proves these rules for every input. They're about what the server does with a request once it has been read. Where one says what a request does, it means a request that's accepted.
 
-1. **Searches.** The band index finds exactly the stars that a full scan finds, for every catalog and cone. Both measure distance in the same way. That this gives the true angle on the sky is only tested, including at the poles, at the wrap and at the edge of a cone of any size. The same goes for a match radius, a `CHOOSEALL` radius and the separations that are shown.
-2. **One each.** Within one image, no star receives two detections, whatever is chosen or rejected.
-3. **Choices.** An upload's candidates are what a search finds around its own detections, at its own radius, and none starts out decided. `CHOOSE` and `REJECT` decide only the detection that they name, and the only other requests that change a decision are those in 9, 11 and 12. A commit adds to the histories exactly the clear matches that aren't rejected and the chosen ones, each to its own star. Each has its measured magnitude plus the offset, and is stored as chosen exactly if it was ambiguous.
-4. **Offsets.** Each clear match to a steady star has exactly one vote unless it's rejected, and nothing else has any. The offset is a median of the votes, so if most of them agree to within a range, it's in that range.
-5. **Privacy.** No request but `COMMIT` writes to the store. The compiler checks that a request uses no file and no connection, and no other shared state but the count of the memory that's kept for commits, which holds only sizes. An upload also asks how full memory is. That the replies don't otherwise depend on another connection's uncommitted work is only tested.
-6. **Commits.** `COMMIT` sends all of the session's images and no others to the store as one change, under the name of the student who logged in. It's confirmed, and the session is emptied, exactly when the store confirms that change. The histories refuse it exactly when an image would be added twice, or the student's count of readings would go over the quota. No change alters or removes an earlier reading. That the store saves a change whole or not at all, and keeps it through a crash, is only tested.
-7. **Times.** No image enters a session with a time more than 10 minutes ahead of the clock. Reading the server's clock, once `END` has arrived, is only tested.
-8. The rule on spaces in the catalog is only tested.
-9. **Choosing by star.** In each image where no detection has the star, `CHOOSEALL` gives it to the sole contender, if there is one. It changes nothing else, so no clear match, choice, rejection or offset.
-10. **Curves.** A star's curve has each reading that a successful commit would then add to its history, just once and with the same magnitude and mark, and has no others. Its order, and what it shows when an image can't be calibrated, are only tested.
-11. **Rejecting and resetting by star.** `REJECTALL` rejects exactly the detections that have the star, and `RESET` leaves undecided all those that have it as a candidate. Neither changes any other detection.
-12. **Restoring.** `REJECT` and `REJECTALL` record the star that a detection had, and rejecting it again changes nothing. In each image where no detection has the star, `RESTORE` gives it back to a rejected detection that had it, if there is one. If there are several, it picks the one that was rejected last. It changes no other detection. Straight after a `REJECTALL`, it brings back all of that star's readings, each matched or chosen as before.
+- **Searches.** The catalog's index finds exactly the stars that a full scan finds, for every catalog and cone.
+- **Matches.** A detection's candidates are what a search finds around it, at its upload's radius, and it starts out undecided. Its match is clear exactly when it has one candidate, which no other detection in the image has. Within one image, no star receives two detections, whatever is chosen or rejected.
+- **Offsets.** Each clear match to a steady star has exactly one vote on its image's offset unless it's rejected, and nothing else has any. The offset is a median of the votes, so if most of them agree to within a range, it's in that range.
+- **Times.** No image enters a session with a time more than 10 minutes ahead of the clock.
+- **Choosing.** `CHOOSE` decides only the detection that it names. In each image where no detection has the star, `CHOOSEALL` gives it to the sole contender, if there is one. It changes nothing else, so it never alters a clear match, a choice, a rejection or an offset.
+- **Rejecting.** `REJECT` rejects only the detection that it names, and `REJECTALL` rejects exactly those that have the star. Both record the star that a detection had, and rejecting it again changes nothing.
+- **Undoing.** `RESET` leaves undecided all the detections that have the star as a candidate. In each image where no detection has the star, `RESTORE` gives it back to the last one that was rejected while it had it. Neither changes any other detection. Straight after a `REJECTALL`, `RESTORE` brings back all of that star's readings, each matched or chosen as before.
+- **Other requests.** No other request changes a decision. A refused request leaves the session and the cursors as they were, and no save was confirmed for it. After `ERR unsure`, a commit may have been saved all the same.
+- **Curves and runs.** A star's curve has each reading that a successful commit would then add to its history, just once and with the same magnitude and mark, and has no others. The longest run in a list of magnitudes is measured correctly.
+- **What a commit adds.** It adds exactly the clear matches that aren't rejected and the chosen detections, each to its own star's history. Each has its measured magnitude plus the offset, and is marked as chosen exactly if it was ambiguous. No earlier reading is altered or removed.
+- **How it's saved.** `COMMIT` sends all of the session's images and no others to the *store*, the library that saves the histories. They go as one change, under the name of the student who logged in. The commit is confirmed, and the session is emptied, exactly when the store confirms that change. The histories refuse it exactly when an image would be added twice, or the student would have over 2,000,000 readings.
+- **Privacy.** No request but `COMMIT` writes to the store. A request uses no file and no connection. The only other state that requests share is the count of the memory that's kept for commits, which holds only sizes. An upload also asks how full memory is.
 
-Rules 13 to 15, on blank rows and spare columns, tokens and room to commit, are only tested. The room that's kept is an estimate, from measurements of the store.
-
-For `VARYING`, it's proved that the longest run in a list of magnitudes is measured correctly. Gathering each star's magnitudes, choosing which stars to list and the rest of a row are only tested.
-
-It's also proved that a refused request leaves the session and the cursors as they were, and that the store confirmed no change for it. After `ERR unsure`, the store may have saved one all the same.
-
-The proofs cover what a request does to the session and the histories, once it has been read. **No reply is proved.** So although a search, a curve and a longest run are proved right, it's only tested that `CONE`, `CURVE` and `VARYING` show the ones that you asked for, and that `HISTORY` shows what was saved.
-
-The proofs trust the libraries for the store and for tasks, and don't cover a panic or running out of memory or time. src/commands.stet has the claims on what requests change, src/safeguards.stet has what 9, 11 and 12 rule out, and src/provenance.stet follows detections into the histories.
-
-That readings are only ever added along with a new image is also checked at run time, on every change.
+The proofs trust the libraries for the store and for tasks, and don't cover a panic or running out of memory or time. One more rule is checked at run time, on every change: readings are only ever added along with a new image.
 
 ## What's only tested
-The rest is only tested. That includes reading the catalog and the requests, checking tokens, that a valid request is accepted, the rows, order and counts in replies, cursors, scatter, which stars are listed as changed, whether a failed commit gets `ERR down` or `ERR unsure`, timeouts and a session's quotas.
+Everything else is only tested, in part by sending the same random requests to the server and to a separately written model of it.
 
-- src/nights.tests sends random requests from three connections, with power losses and jumps of the clock between them, and compares each reply with that of the plain model in src/model.tests.
-- src/whole_night.tests and src/restoring.tests have examples of the six commands for a whole night.
-- src/privacy.tests plays a night with and without one student's uncommitted work, including refused commits, and compares every byte that the others are sent. It doesn't cover how long a reply takes, or a server that's short of memory.
-- src/main.tests commits through crashes, power losses and a bad disk, including with a retry and with two students at once.
-- src/limits.tests tries the protocol's limits from both sides.
-- src/catalog.tests reads random catalogs, with blank rows and spare columns, and with and without spaces around their cells (rules 8 and 13).
-- src/tokens.tests starts the server with random tokens, and checks that it either lets each student in or stops and says whose token is wrong (rule 14).
-- src/future.tests tries times on both sides of the 10 minutes, and a clock that's set back.
-- src/pipelining.tests sends whole nights before reading any reply.
-- test/full_size.py runs the built server on a million stars and the largest sessions, and when it's short of memory.
-- test/whole_night.py checks that on the largest sessions, none of those six commands takes longer than the uploads did. That doesn't count fetching the rows.
-- test/many_choices.py times a `CHOOSE` and a `REJECT` of every detection in the largest sessions, with few rivals and with many.
-- test/full_class.py and test/room_to_commit.py fill it with uploads and then commit them all (rule 15). slow/many_nights.py goes on until the histories are large. It takes a few minutes, so run it by hand after changing src/room.stet, what's saved or the version of Stet.
-- test/short_of_memory.py sends it random requests, and those six commands, while its memory is full. No test runs out of memory once a commit has begun to be written.
-- test/strangers.py fills it with connections that have no token, and test/wide_radius.py sends it the slowest uploads.
+- **No reply is proved.** That goes for the rows, their order and the counts, for cursors, and for whether a valid request is accepted. So although a search, a curve and a longest run are proved right, it's only tested that `CONE`, `CURVE` and `VARYING` show the ones that you asked for, and that `HISTORY` shows what was saved.
+- **Angles.** The index and the full scan measure distance in the same way. It's only tested that this gives the true angle on the sky, including at the poles, where right ascension wraps around and at the edge of any radius.
+- **Brightness.** Tests alone cover scatter, which stars are listed as changed, how `VARYING` gathers magnitudes and picks its stars, and what a curve shows for an image that can't be calibrated.
+- **Input.** They also cover reading the catalog, the tokens, the requests and the clock, as well as the timeouts, a session's quotas and how long the largest requests take.
+- **Crashes.** It's only tested that the store saves a change whole or not at all, that it keeps it through a crash or a power loss, and whether a failed commit gets `ERR down` or `ERR unsure`.
+- **Privacy of replies.** It's only tested that what you're sent doesn't depend on another connection's uncommitted work. Those tests don't cover how long a reply takes, or a server that's short of memory.
+- **Memory.** The room that's kept for commits is an estimate from measurements, which is tested by filling the server and then committing everything. No test runs out of memory once a commit has begun to be written.
