@@ -1,20 +1,22 @@
 # starmatch
 
-A sky catalog server for an astronomy class, with a line-based protocol over TCP. It answers cone searches, and matches a student's private detections to catalog stars. Steady stars calibrate each image's brightness, and a commit adds the accepted readings to the class's shared histories.
+starmatch is a sky catalog server for an astronomy class. A student comes back from the telescope with a list of *detections* for each image, which are positions on the sky with a measured brightness. They upload those into a private session, and the server matches them to the stars of a catalog and uses the steady stars to calibrate their brightness. The student settles any doubtful matches, looks for stars that have changed, and then commits the readings to the class's shared histories.
+
+The server also answers searches of the catalog. It speaks a protocol of plain lines over TCP.
 
 ## Running it
-In bash, this starts a server on the sample catalog, and sends it one student's night:
+Run this in bash, from the project's top. It starts a server on the sample catalog with an empty data folder, and sends it one student's night. sample/night.txt uploads an image, chooses a star for the one ambiguous detection, lists the star that has changed, commits, and reads that star's history.
 
     stet build
     token=$(od -An -N16 -tx1 /dev/urandom | tr -d ' ')
-    TOKENS=ann:$token tmp/main --listen 127.0.0.1:7070 --catalog sample/catalog.csv --data data &
+    TOKENS=ann:$token tmp/main --listen 127.0.0.1:7070 --catalog sample/catalog.csv --data "$(mktemp -d)" &
     sleep 1
     exec 3<> /dev/tcp/127.0.0.1/7070
     (echo "LOGIN $token"; cat sample/night.txt) >&3
     cat <&3
     kill $!
 
-The replies are:
+After the server's own messages about starting up, it prints these replies:
 
     OK ann
     OK image=m1 taken=2027-01-06T22:15:00.000Z detections=6 matched=4 chosen=0 ambiguous=1 unmatched=1 rejected=0 references=3 offset=2.000 scatter=0.010
@@ -31,9 +33,31 @@ The replies are:
     2027-01-06T22:15:00.000Z 11.500 ann m1 matched
     BYE
 
+To run it for a class, give it your own students, catalog and folder.
+
 - `TOKENS` has a `name:token` pair for each student, separated by commas. A token is 1 to 1,018 bytes with no spaces, tabs or line breaks, or else the server names its student and stops with exit code 2. The connection isn't encrypted, so use a trusted network or a tunnel.
 - The catalog is a CSV file with the columns `id`, `ra`, `dec`, `mag` and `steady` (yes or no). Any other columns are skipped, and may share a name, but the whole file has to be valid CSV in UTF-8. A row whose cells are all blank is skipped too, even above the heading. Spaces around an unquoted value or column name are ignored. A million stars load in about a second, and take 300 MB.
-- `--data` is the folder for the histories, which are also held in memory.
+- `--data` is the folder for the histories, which is `data` by default. They're also held in memory.
+
+To stop the server, send it SIGTERM or SIGINT. Students are sent `BYE the server is shutting down`, and lose what they haven't committed.
+
+| Exit code | What it means |
+|-|-|
+| 0 | It was asked to stop, and did so cleanly. |
+| 1 | It failed for a reason that isn't below, such as that the address is in use. |
+| 2 | An option, `TOKENS` or the catalog is bad, or this build can't keep the saved data. |
+| 3 | Another server is using the data folder. |
+| 4 | The saved data is damaged. |
+| 101 | It hit a bug outside any request. |
+| 102 | It ran out of memory. |
+| 143 | Stopping it interrupted a write. |
+
+## What to watch out for
+- **A last line with no newline is ignored.** If that line is `COMMIT`, nothing is saved, so end every request with a newline and wait for its reply.
+- **No scatter is too large for a commit, so check it first.** It's in the reply to `UPLOAD` and in `IMAGES`. A large one means that the reference stars disagree, and the image's magnitudes may all be wrong.
+- **Moving, replacing or cutting the data files can hide a confirmed commit.** A running server goes on writing to a folder that was moved, and a file that's cut short can lose its last commit with only a line in the log.
+- **If the saved histories don't fit in memory, the server listens but answers nobody.** The same goes for the catalog. Only the log says why, so start it again with more memory.
+- **A lone quote in a catalog's cell joins rows up to the next quote, and their stars are dropped with no warning.** Ditto marks in a column of notes do that. To put a quote in a cell, double it and quote the whole cell, as in `"5"" away"`.
 
 ## Memory
 Set the server's memory with `STET_MEMORY`, as in `STET_MEMORY=2G`. Without that, its limit is the container's, or else all of the machine's memory.
@@ -91,7 +115,7 @@ If a `COMMIT` gets `ERR unsure` or no reply, it's safe to send it again, or to u
 - An image's *contenders* are its still ambiguous detections that have the star as a candidate. A rejected one doesn't count, so the rival that's left can get the star, even after a `REJECTALL`. With a radius, the separation that's shown must also be at most that. `CHOOSEALL` counts an image as `held` if a detection already has the star. Otherwise it's `chosen` if there's one contender, `crowded` if there are several, and `absent` if there are none. **A sole contender gets the star even if it's nearer to another,** so give a radius if only one of a pair may have been detected.
 - `RESTORE` takes back a `REJECT` or a `REJECTALL`, and offsets follow. A detection that was ambiguous or unmatched had no star, so it stays rejected. **At most one detection comes back in each image,** since a star can't have two. None does if another has been given the star since, and if several had it in turn, the one that had it last does. `REJECTED` lists those that are left.
 
-sample/whole_night.txt can be sent in place of sample/night.txt above. It uploads three images of mira and the close pair twin-a and twin-b, and only n3 has a detection of twin-b. Here are the rest of its requests, with their replies:
+To try these, run the first example again with sample/whole_night.txt in place of sample/night.txt. It uploads three images of mira and the close pair twin-a and twin-b, and only n3 has a detection of twin-b. Here are the rest of its requests, with their replies:
 
     CURVE mira              OK cursor=1 total=3
     FETCH 1                 OK rows=3 left=0
