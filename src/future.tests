@@ -1,6 +1,6 @@
 // An image's time may be at most 10 minutes after the server's clock.
-import server/scenarios { power_loss, start, write_bytes }
-import ./scenes { detections, log_in, rows_of, send, set_clock, upload, with_server }
+import server/scenarios { write_bytes }
+import ./scenes { detections, lose_power_and_log_in, rows_of, send, set_clock, upload, with_server }
 
 with scenarios
 
@@ -80,9 +80,7 @@ test "an accepted image is committed and kept, even if the clock is then set bac
     set_clock(noon)
     expect send("ann", "COMMIT") == "OK images=1 readings=4 undecided=1"
 
-    power_loss()
-    start([])
-    log_in("later", "ann")
+    lose_power_and_log_in("ann")
     expect rows_of("later", "HISTORY mira") == ["{taken} 11.500 ann old matched"]
     expect upload("later", "old", taken)
       == "ERR committed you've already committed old, taken {taken}"

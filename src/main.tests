@@ -1,10 +1,11 @@
 // These tests run the real main on a simulated network, disk and clock.
 import tasks
 import server/scenarios {
-  checkpoint, power_loss, run_command, send_sigterm, set_disk_fault, start, wait, write_bytes,
-  write_file,
+  checkpoint, run_command, send_sigterm, set_disk_fault, wait, write_bytes, write_file,
 }
-import ./scenes { detections, dusk, log_in, rows_of, send, token, upload, with_server }
+import ./scenes {
+  dusk, log_in, lose_power_and_log_in, rows_of, send, token, upload, upload_request, with_server,
+}
 
 with scenarios
 
@@ -177,7 +178,7 @@ test "an upload is matched and calibrated" {
 
 test "an upload can set the match radius" {
   with_server(() => {
-    expect send("ann", "UPLOAD m1 {dusk} 0.8\n{detections}\nEND")
+    expect send("ann", upload_request("m1", radius: "0.8"))
       .contains("matched=5 chosen=0 ambiguous=0")
   })
 }
@@ -280,9 +281,7 @@ test "a commit ends the session, and its images can't be uploaded again, even af
     expect send("ann", "COMMIT") == "OK images=1 readings=4 undecided=1"
     expect send("ann", "COMMIT") == "ERR missing this session has no images"
 
-    power_loss()
-    start([])
-    log_in("later", "ann")
+    lose_power_and_log_in("ann")
     expect upload("later", "m1") == already_committed
   })
 }
@@ -393,9 +392,7 @@ test "whatever fails, a commit is saved whole or not at all, and a confirmed one
     for image in ["m1", "m2"] { expect upload("ann", image).starts_with("OK") }
     reply = simulate(() => send("ann", "COMMIT"))
 
-    power_loss()
-    start([])
-    log_in("later", "bo")
+    lose_power_and_log_in("bo")
     sizes = ["ref-1", "ref-2", "ref-3", "mira"].map(id => rows_of("later", "HISTORY {id}").size)
     was_saved = sizes == [2, 2, 2, 2]
     expect was_saved or sizes == [0, 0, 0, 0]
@@ -418,9 +415,7 @@ test "whatever fails, sending a commit again and then uploading again adds the i
     replies = [simulate(() => send("ann", "COMMIT")), send("ann", "COMMIT")]
     was_confirmed = replies.any(reply => reply.starts_with("OK") or reply == already_committed)
 
-    power_loss()
-    start([])
-    log_in("later", "ann")
+    lose_power_and_log_in("ann")
     if was_confirmed or history_sizes("later") != [0, 0, 0, 0] {
       expect upload("later", "m1") == already_committed
     } else {
@@ -438,9 +433,7 @@ test "whatever fails while two students commit, each keeps their own outcome and
     for student in students { expect upload(student, "m1", dawn).starts_with("OK") }
     replies = simulate(() => tasks.map(students, student => send(student, "COMMIT")))
 
-    power_loss()
-    start([])
-    log_in("later", "bo")
+    lose_power_and_log_in("bo")
     rows = rows_of("later", "HISTORY mira")
     var expected: List<Text> = ["{dusk} 11.500 bo earlier matched"]
     for i, student in students {
@@ -462,9 +455,7 @@ test "whatever fails while two connections commit one image, ERR committed means
     for connection in connections { expect upload(connection, "m1").starts_with("OK") }
     replies = simulate(() => tasks.map(connections, connection => send(connection, "COMMIT")))
 
-    power_loss()
-    start([])
-    log_in("later", "bo")
+    lose_power_and_log_in("bo")
     was_confirmed = replies.any(reply => reply.starts_with("OK") or reply == already_committed)
     if was_confirmed or history_sizes("later") != [0, 0, 0, 0] {
       expect history_sizes("later") == [1, 1, 1, 1]

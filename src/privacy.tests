@@ -2,11 +2,9 @@
 // that the others are sent. server/two_worlds does that only for HTTP.
 import server/scenarios { checkpoint, close, count_writes_containing, set_disk_fault }
 import ./protocol
-import ./scenes { detections, dusk, log_in, send, token, upload, with_server }
+import ./scenes { log_in, send, token, upload, upload_request, with_server }
 
 with scenarios
-
-fn upload_request(image: Str) -> Text { "UPLOAD {image} {dusk}\n{detections}\nEND" }
 
 // What Ann sends in secret, and how each reply begins.
 const secret_work: List<(Text, Text)> = [
@@ -24,7 +22,7 @@ const secret_work: List<(Text, Text)> = [
   ("IMAGES\n".repeat(7), "OK cursor=2"),
   ("CHANGED nova", "ERR limit"),
   ("CLOSE 2", "OK"),
-  ("UPLOAD cloudy {dusk}\n0 10 9\nEND", "OK image=cloudy"),
+  (upload_request("cloudy", lines: "0 10 9"), "OK image=cloudy"),
   ("COMMIT", "ERR uncalibrated"),
 ]
 

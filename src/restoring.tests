@@ -1,39 +1,23 @@
 // Takes back rejections with RESTORE, on a night of three images.
 import server/scenarios
-import ./scenes { log_in, rows_of, send, upload, with_server }
+import ./scenes { at, log_in, references, rows_of, send, upload, with_night, with_server }
 
 with scenarios
 
-// These make the offset 2.000.
-const references = "359.99 10 8\n0.01 10 9\n0 10.02 10"
-
 // Each image's minute, and its detections from the fourth on. The fourth is mira. The others could
 // be either twin, except that n2's is clearly twin-a.
-const night: List<(Int, Text)> = [
+const three_images: List<(Int, Text)> = [
   (1, "0 10 11\n0.03 10.0301 9.5"),
   (2, "0 10 11.2\n0.03 10.0298 9.5"),
   (3, "0 10 11.5\n0.03 10.0301 9.5\n0.03 10.0304 10.2"),
 ]
-
-fn at(minute: Int) -> Text { "2027-01-06T22:{minute.zero_pad(2)}:00.000Z" }
-
-fn with_night(scenario: fn()) {
-  with_server(() => {
-    for (minute, lines) in night {
-      reply = upload("ann", "n{minute}", at(minute), "{references}\n{lines}")
-      expect reply.contains(" offset=2.000 ")
-    }
-
-    scenario()
-  })
-}
 
 fn decide(requests: [Str]) {
   for request in requests { expect send("ann", request) == "OK" }
 }
 
 test "each detection comes back as it was, and the choices for other stars are kept" {
-  with_night(() => {
+  with_night(three_images, () => {
     decide(["CHOOSE n1 5 twin-a", "CHOOSE n3 5 twin-a", "CHOOSE n3 6 twin-b"])
     expect send("ann", "REJECTALL twin-a") == "OK rejected=3"
     expect send("ann", "RESTORE twin-b") == "OK restored=0"
@@ -52,7 +36,7 @@ test "each detection comes back as it was, and the choices for other stars are k
 
 test "CHOOSE knows who has a star, whichever request gave it or took it away" {
   with_server(() => {
-    expect upload("ann", "n3", lines: "{references}\n{night[2].1}").starts_with("OK")
+    expect upload("ann", "n3", lines: "{references}\n{three_images[2].1}").starts_with("OK")
     for (request, reply) in [
       ("CHOOSE n3 5 twin-b", "OK"),
       ("CHOOSE n3 6 twin-b", "ERR taken detection 5 already has twin-b"),
@@ -76,7 +60,7 @@ test "CHOOSE knows who has a star, whichever request gave it or took it away" {
 }
 
 test "offsets follow when a reference is restored" {
-  with_night(() => {
+  with_night(three_images, () => {
     uploaded = rows_of("ann", "IMAGES")
     expect send("ann", "REJECTALL ref-1") == "OK rejected=3"
     expect send("ann", "COMMIT").starts_with("ERR uncalibrated ")
@@ -88,7 +72,7 @@ test "offsets follow when a reference is restored" {
 }
 
 test "a detection that was ambiguous stays rejected, and so does another star's" {
-  with_night(() => {
+  with_night(three_images, () => {
     decide(["REJECT n1 5", "REJECT n2 4", "REJECT n2 5"])
     expect send("ann", "RESTORE twin-a") == "OK restored=1"
     expect rows_of("ann", "REJECTED n1")
@@ -100,7 +84,7 @@ test "a detection that was ambiguous stays rejected, and so does another star's"
 }
 
 test "rejecting a detection again doesn't change which star it had" {
-  with_night(() => {
+  with_night(three_images, () => {
     expect send("ann", "CHOOSEALL twin-b") == "OK chosen=1 held=0 crowded=1 absent=1"
     decide(["REJECT n1 5", "REJECT n1 5"])
     expect send("ann", "RESTORE twin-a") == "OK restored=0"
@@ -110,7 +94,7 @@ test "rejecting a detection again doesn't change which star it had" {
 }
 
 test "a rejection that CHOOSE ended is forgotten" {
-  with_night(() => {
+  with_night(three_images, () => {
     decide(["CHOOSE n1 5 twin-a", "REJECT n1 5", "CHOOSE n1 5 twin-b", "REJECT n1 5"])
     expect send("ann", "RESTORE twin-a") == "OK restored=0"
     expect send("ann", "RESTORE twin-b") == "OK restored=1"
@@ -118,7 +102,7 @@ test "a rejection that CHOOSE ended is forgotten" {
 }
 
 test "a rejection that RESET ended is forgotten" {
-  with_night(() => {
+  with_night(three_images, () => {
     decide(["CHOOSE n1 5 twin-a", "REJECT n1 5"])
     expect send("ann", "RESET twin-b") == "OK reset=1"
     expect send("ann", "RESTORE twin-a") == "OK restored=0"
@@ -128,7 +112,7 @@ test "a rejection that RESET ended is forgotten" {
 }
 
 test "RESTORE affects no other connection, and no cursor that's open" {
-  with_night(() => {
+  with_night(three_images, () => {
     expect send("ann", "REJECTALL mira") == "OK rejected=3"
     log_in("ann-again", "ann")
     for other in ["bo", "ann-again"] { expect send(other, "RESTORE mira") == "OK restored=0" }
@@ -152,7 +136,7 @@ test "a detection stays rejected for as long as another has its star" {
     ("CHOOSE n3 6 twin-a", "OK"),
     ("CHOOSEALL twin-a", "OK chosen=2 held=0 crowded=0 absent=1"),
   )
-  with_night(() => {
+  with_night(three_images, () => {
     decide(["CHOOSE n3 5 twin-a"])
     expect send("ann", "REJECTALL twin-a") == "OK rejected=2"
     expect send("ann", request) == reply
@@ -168,7 +152,7 @@ test "a detection stays rejected for as long as another has its star" {
 
 test "of two that had the star in turn, the later comes back, and the other only once it's free" {
   (earlier, later) = each((5, 6), (6, 5))
-  with_night(() => {
+  with_night(three_images, () => {
     for number in [earlier, later] { decide(["CHOOSE n3 {number} twin-a", "REJECT n3 {number}"]) }
     decide(["REJECT n3 {earlier}"])  // It's already rejected, so this doesn't make it the later.
     expect send("ann", "RESTORE twin-a") == "OK restored=1"

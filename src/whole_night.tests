@@ -1,37 +1,11 @@
 // The commands that cover all of a session's images, mostly on one night of five.
-import server/scenarios { power_loss, start, write_file }
-import ./scenes { log_in, rows_of, send, upload, with_server }
+import server/scenarios { write_file }
+import ./scenes {
+  add_image, at, five_images, images_in_curve, log_in, lose_power_and_log_in, references, rows_of,
+  send, upload, with_night, with_server,
+}
 
 with scenarios
-
-// These make the offset 2.000.
-const references = "359.99 10 8\n0.01 10 9\n0 10.02 10"
-
-// Each image's minute, and its detections from the fourth on. They're uploaded newest first.
-const night: List<(Int, Text)> = [
-  (5, "0 10 10.7"),
-  (4, "0 10 11.3\n0.03 10.0298 9.5"),
-  (3, "0 10 11.5\n0.03 10.0301 9.5\n0.03 10.0304 10.2"),
-  (2, "0 10 11.2\n0.03 10.0302 9.5"),
-  (1, "0 10 11\n0.03 10.0301 9.5"),
-]
-
-fn at(minute: Int) -> Text { "2027-01-06T22:{minute.zero_pad(2)}:00.000Z" }
-
-fn add_image(name: Str, minute: Int, lines: Str) {
-  expect upload("ann", name, at(minute), "{references}\n{lines}").contains(" offset=2.000 ")
-}
-
-fn with_night(scenario: fn()) {
-  with_server(() => {
-    for (minute, lines) in night { add_image("n{minute}", minute, lines) }
-    scenario()
-  })
-}
-
-fn images_in_curve(id: Str) -> List<Text> {
-  rows_of("ann", "CURVE {id}").map(row => "{row.words().list()[2]}")
-}
 
 // ## CURVE
 
@@ -155,7 +129,7 @@ test "a radius is compared with the separation that's shown" {
 test "a later upload isn't affected by CHOOSEALL, and takes its place in a curve and a run" {
   with_night(() => {
     expect send("ann", "CHOOSEALL twin-a").starts_with("OK")
-    expect upload("ann", "n0", at(3), "{references}\n{night[4].1}")
+    expect upload("ann", "n0", at(3), "{references}\n{five_images[4].1}")
       .contains(" chosen=0 ambiguous=1 ")
     expect images_in_curve("mira") == ["n1", "n2", "n0", "n3", "n4", "n5"]
     expect rows_of("ann", "VARYING").is_empty()
@@ -233,10 +207,8 @@ test "a star that isn't in the catalog is missing, even if it has a history" {
     }
 
     expect send("ann", "COMMIT").starts_with("OK")
-    power_loss()
     write_file("catalog.csv", "id,ra,dec,mag,steady\n")
-    start([])
-    log_in("later", "ann")
+    lose_power_and_log_in("ann")
     expect rows_of("later", "HISTORY mira").size == 5
     for verb in about_a_star {
       expect send("later", "{verb} mira") == "ERR missing the catalog has no star mira"
