@@ -81,7 +81,11 @@ pub const detections = """
   0.05 10.05 13
   """
 
+// Mira's row, once that image is calibrated.
+pub const outburst = "4 359.9999 10 11.500 mira 13.000 0.355"
+
 pub const dusk = "2027-01-06T22:15:00.000Z"
+pub const dawn = "2027-01-07T05:00:00.000Z"
 
 pub fn upload_request(
   image: Str,
@@ -95,6 +99,11 @@ pub fn upload_request(
 
 pub fn upload(connection: Str, image: Str, taken: Str = dusk, lines: Str = detections) -> Text {
   send(connection, upload_request(image, taken, lines))
+}
+
+pub fn upload_and_commit(connection: Str, image: Str, taken: Str) {
+  expect upload(connection, image, taken).starts_with("OK")
+  expect send(connection, "COMMIT").starts_with("OK")
 }
 
 // ## A night of images

@@ -1,0 +1,62 @@
+// Logging in, and the ways that a connection ends.
+import server/scenarios { checkpoint, send_sigterm, wait, write_bytes }
+import ./scenes { log_in, send, token, with_server }
+
+with scenarios
+
+test "nothing is served without a valid token" {
+  (line, explanation) = each(
+    ("STAR mira", "begin with LOGIN TOKEN"),
+    ("", "begin with LOGIN TOKEN"),
+    ("LOGIN ann", "that token isn't known"),
+  )
+  with_server(() => {
+    reply = write_bytes("stranger", "{line}\nLOGIN {token("ann")}\nSTAR mira\n", 10s)
+    expect reply.bytes() == "ERR denied {explanation}\n"
+    expect reply.is_closed()
+  })
+}
+
+test "a student can have eight connections at once" {
+  with_server(() => {
+    for i in 2..=8 { log_in("ann-{i}", "ann") }
+    expect send("ann-9", "LOGIN {token("ann")}") == "ERR limit you have too many connections open"
+    log_in("bo-2", "bo")
+    expect send("ann", "QUIT") == "BYE"
+    log_in("ann-10", "ann")
+  })
+}
+
+test "a connection lasts until QUIT, or an hour of silence" {
+  with_server(() => {
+    wait(59m, jumps: 2)
+    expect send("ann", "\r\nquit\r\nSTAR mira") == "BYE"
+    wait(2m, jumps: 2)
+    expect write_bytes("bo", "", 1s).bytes() == "BYE timed out\n"
+  })
+}
+
+test "a blank line doesn't start the time limit for a request" {
+  with_server(() => {
+    expect write_bytes("ann", "\n", 1s).bytes().is_empty()
+    wait(30m, jumps: 2)
+    expect send("ann", "STAR mira") == "OK mira 0 10 13.000 other"
+  })
+}
+
+test "a line that's too long closes the connection" {
+  with_server(() => {
+    reply = write_bytes("ann", "STAR {"x".repeat(2_000)}\nSTAR mira\n", 10s)
+    expect reply.bytes() == "BYE that line is too long\n"
+  })
+}
+
+test "a shutdown doesn't wait for an idle client" {
+  with_server(() => {
+    expect send("ann", "STAR mira") == "OK mira 0 10 13.000 other"
+    since = checkpoint()
+    send_sigterm()
+    expect since.exit_codes() == [0]
+    expect checkpoint().at - since.at < 1000
+  })
+}
