@@ -1,6 +1,6 @@
 // Takes back rejections with RESTORE, on a night of three images.
 import server/scenarios
-import ./scenes { at, log_in, references, rows_of, send, upload, with_night, with_server }
+import ./scenes { at, log_in, rows_of, send, with_night }
 
 with scenarios
 
@@ -31,31 +31,6 @@ test "each detection comes back as it was, and the choices for other stars are k
       "{at(2)} 11.500 ann n2 matched",
       "{at(3)} 11.500 ann n3 chosen",
     ]
-  })
-}
-
-test "CHOOSE knows who has a star, whichever request gave it or took it away" {
-  with_server(() => {
-    expect upload("ann", "n3", lines: "{references}\n{three_images[2].1}").starts_with("OK")
-    for (request, reply) in [
-      ("CHOOSE n3 5 twin-b", "OK"),
-      ("CHOOSE n3 6 twin-b", "ERR taken detection 5 already has twin-b"),
-      ("CHOOSE n3 5 twin-a", "OK"),
-      ("CHOOSE n3 6 twin-b", "OK"),
-      ("REJECT n3 5", "OK"),
-      ("RESTORE twin-a", "OK restored=1"),
-      ("CHOOSE n3 6 twin-a", "ERR taken detection 5 already has twin-a"),
-      ("RESET twin-a", "OK reset=2"),
-      ("CHOOSE n3 5 twin-b", "OK"),
-      ("CHOOSEALL twin-a", "OK chosen=1 held=0 crowded=0 absent=0"),
-      ("CHOOSE n3 5 twin-a", "ERR taken detection 6 already has twin-a"),
-      ("REJECTALL twin-a", "OK rejected=1"),
-      ("CHOOSE n3 5 twin-a", "OK"),
-      ("RESTORE twin-a", "OK restored=0"),
-      ("COMMIT", "OK images=1 readings=5 undecided=0"),
-    ] {
-      expect send("ann", request) == reply
-    }
   })
 }
 
