@@ -4,6 +4,15 @@ import ./scenes { send, with_server }
 
 with scenarios
 
+fn expect_refusal(catalog: Str, problem: Str) {
+  with_server(() => {
+    write_file("bad.csv", catalog)
+    result = run_command("--listen 127.0.0.1:8091 --catalog bad.csv --data other")
+    expect result.exit_code == 2
+    expect result.stderr.contains(problem)
+  })
+}
+
 test "a catalog may have spaces around its values and column names" {
   with_server(catalog: "id, ra, dec, mag, steady\na, 1, 2, 3, yes\nb ,4 ,5 ,6 ,no \n", () => {
     expect send("ann", "STAR a") == "OK a 1 2 3.000 steady"
@@ -38,20 +47,29 @@ test "a bad heading or row stops the server, and blank rows count in its line nu
     ("my stars{padded_heading}mira,0,10,13,no\n", "id: there's no column with this name"),
     (",,,,", "id: there's no column with this name"),
   )
-  with_server(() => {
-    write_file("bad.csv", catalog)
-    result = run_command("--listen 127.0.0.1:8091 --catalog bad.csv --data other")
-    expect result.exit_code == 2
-    expect result.stderr.contains(problem)
-  })
+  expect_refusal(catalog, problem)
 }
 
 test "a steady that's empty or means nothing stops the server from starting" {
   steady = each(" maybe", " ", "", "y es")
-  with_server(() => {
-    write_file("bad.csv", "id,ra,dec,mag,steady\na,1,2,3,{steady}\n")
-    result = run_command("--listen 127.0.0.1:8091 --catalog bad.csv --data other")
-    expect result.exit_code == 2
-    expect result.stderr.contains("for the star 'a', steady must be yes or no")
+  expect_refusal(
+    "id,ra,dec,mag,steady\na,1,2,3,{steady}\n",
+    "for the star 'a', steady must be yes or no",
+  )
+}
+
+const heading_with_note = "id,ra,dec,mag,steady,note\n"
+
+test "a quote in a spare cell stops the server, unless it's written as CSV asks" {
+  expect_refusal("{heading_with_note}a,1,1,10,yes,5\" away\n", "on line 2")
+  with_server(catalog: "{heading_with_note}a,1,1,10,yes,\"5\"\" away\"\n", () => {
+    expect send("ann", "STAR a") == "OK a 1 1 10.000 steady"
+  })
+}
+
+test "a lone quote joins rows up to the next one, which drops their stars" {
+  with_server(catalog: "{heading_with_note}b,2,2,11,yes,\"\nc,3,3,12,yes,\"\n", () => {
+    expect send("ann", "STAR b") == "OK b 2 2 11.000 steady"
+    expect send("ann", "STAR c") == "ERR missing the catalog has no star c"
   })
 }

@@ -1,6 +1,6 @@
 // Logging in, and the ways that a connection ends.
-import server/scenarios { checkpoint, send_sigterm, wait, write_bytes }
-import ./scenes { log_in, send, token, with_server }
+import server/scenarios { checkpoint, send_sigterm, start, wait, write_bytes }
+import ./scenes { log_in, references, rows_of, send, token, upload, with_server }
 
 with scenarios
 
@@ -24,6 +24,18 @@ test "a student can have eight connections at once" {
     log_in("bo-2", "bo")
     expect send("ann", "QUIT") == "BYE"
     log_in("ann-10", "ann")
+  })
+}
+
+test "a second LOGIN, a QUIT with more words and a stray END are unknown, and change nothing" {
+  with_server(() => {
+    expect upload("ann", "m1", "2027-01-06T22:15:00Z", references).starts_with("OK")
+    for line in ["LOGIN {token("bo")}", "QUIT now", "END"] {
+      expect send("ann", line) == "ERR unknown there's no such command"
+    }
+
+    expect send("ann", "COMMIT") == "OK images=1 readings=3 undecided=0"
+    expect rows_of("ann", "HISTORY ref-1") == ["2027-01-06T22:15:00.000Z 10.000 ann m1 matched"]
   })
 }
 
@@ -58,5 +70,19 @@ test "a shutdown doesn't wait for an idle client" {
     send_sigterm()
     expect since.exit_codes() == [0]
     expect checkpoint().at - since.at < 1000
+  })
+}
+
+test "a shutdown says goodbye, and doesn't save what wasn't committed" {
+  with_server(() => {
+    expect upload("ann", "m1", "2027-01-06T22:15:00Z", references).starts_with("OK")
+    since = checkpoint()
+    send_sigterm()
+    expect write_bytes("ann", "", 1s).bytes() == "BYE the server is shutting down\n"
+    expect since.exit_codes() == [0]
+
+    start([])
+    log_in("later", "ann")
+    expect rows_of("later", "HISTORY ref-1").is_empty()
   })
 }

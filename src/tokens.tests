@@ -44,6 +44,16 @@ test "a malformed setting stops the server, and no token is shown as a name" {
   })
 }
 
+test "a name that isn't ASCII stops the server, which doesn't show its token" {
+  with_server(() => {
+    since = restart_with("zoë:k3y9q")
+    expect since.exit_codes() == [2]
+    expect since.output().is_empty()
+    expect since.was_logged("a name in TOKENS must be 1 to 64 ASCII characters")
+    expect not since.was_logged("k3y9q")
+  })
+}
+
 test "a token may have 1,018 bytes, and needn't be ASCII" {
   token = each("x".repeat(1_018), "café-k3y9q")
   line_end = each("", "\r")

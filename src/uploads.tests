@@ -21,6 +21,15 @@ test "an upload can set the match radius" {
   })
 }
 
+test "an upload may be empty, and taken in a leap second" {
+  with_server(() => {
+    expect send("ann", "UPLOAD e 2016-12-31T23:59:60Z\nEND")
+      == "OK image=e taken=2017-01-01T00:00:00.000Z detections=0 matched=0 chosen=0 ambiguous=0"
+        + " unmatched=0 rejected=0 references=0 offset=- scatter=-"
+    expect send("ann", "COMMIT") == "ERR uncalibrated e has fewer than 3 reference stars"
+  })
+}
+
 test "a bad upload gets one reply and leaves nothing, and its lines aren't run as commands" {
   with_server(() => {
     expect upload("ann", "m1", lines: "0 10 9\n\n0 91 9\nQUIT")
