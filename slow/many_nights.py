@@ -1,5 +1,5 @@
 #!/usr/bin/env python3
-"""Runs test/room_to_commit.py's check night after night, as the histories fill the server.
+"""Checks night after night that there's room to commit, as the histories fill the server.
 
 This takes a few minutes. Run it from the project's top, after `stet build`.
 """
@@ -11,21 +11,21 @@ os.environ.setdefault("PROGRAM", os.path.abspath("tmp/main"))
 os.environ.setdefault("PORT", "7071")
 sys.path.append(os.path.abspath("test"))
 
-from harness import CLASS, FIELD_COUNT, running_afresh, write_catalog
-from room_to_commit import FIELD, Student, check_nights
+from harness import CLASS, FIELD, FIELD_COUNT, running_afresh, write_catalog
+from memory_harness import SMALLEST_IMAGE, Session, check_nights, padded_names
 
 
 def check_lone_sessions(memory, prefix):
     """Each student commits before the next uploads, which lets the histories grow the largest."""
-    names, size = [(prefix + name)[-64:] for name in CLASS], FIELD_COUNT
+    names, size = padded_names(CLASS, prefix), FIELD_COUNT
     write_catalog("field.csv", FIELD, prefix=prefix)
     with running_afresh("field.csv", students=names, STET_MEMORY=memory):
         for name in names:
-            student = Student(name, prefix)
-            while size >= 3 and not student.try_upload(size):
+            session = Session(name, prefix)
+            while size >= SMALLEST_IMAGE and not session.try_upload(FIELD[:size]):
                 size //= 2
-            if student.images:
-                student.commit()
+            if session.images:
+                session.commit()
         assert size < FIELD_COUNT
 
 

@@ -8,7 +8,7 @@ import ./state { State }
 import ./submission { Submission }
 
 // The sizes in this file are in bytes. They were measured, and rounded to the safe side, and
-// test/room_to_commit.py and slow/many_nights.py check them.
+// test/memory_for_commits.py and slow/many_nights.py check them.
 const min_session_size_per_reading = 180
 const max_copied_per_reading = 16 << 10
 

@@ -3,6 +3,7 @@
 The test runner sets PROGRAM and PORT, and starts each script in an empty folder.
 """
 import contextlib
+import functools
 import os
 import shutil
 import socket
@@ -13,16 +14,14 @@ PORT = int(os.environ["PORT"])
 STUDENTS = ["ann", "bo", "cy", "di"]
 CLASS = [f"student-{i}" for i in range(50)]
 TAKEN = "2027-01-06T22:15:00.000Z"
+
+# A place for each detection of the largest session, in a grid that straddles the wrap in RA.
 FIELD_COUNT = 100_000
+FIELD = [((i % 400 - 200) / 250 % 360, (i // 400 - 125) / 250) for i in range(FIELD_COUNT)]
 
 
 def token(student):
     return f"{student}-0123456789abcdef"
-
-
-def make_field():
-    """Returns the places in a grid that straddles the wrap in RA."""
-    return [((i % 400 - 200) / 250 % 360, (i // 400 - 125) / 250) for i in range(FIELD_COUNT)]
 
 
 def write_catalog(path, stars, magnitudes=(12,), prefix=""):
@@ -101,6 +100,10 @@ class Client:
                 return rows
 
 
-def upload(image, places, radius=2, taken=TAKEN, magnitude=10.5):
-    lines = "".join(f"{ra} {dec} {magnitude}\n" for ra, dec in places)
-    return f"UPLOAD {image} {taken} {radius}\n{lines}END"
+@functools.lru_cache(maxsize=1)  # Writing a large image takes about as long as uploading it.
+def detection_lines(places):
+    return "".join(f"{ra} {dec} 10.5\n" for ra, dec in places)
+
+
+def upload(image, places, radius=2, taken=TAKEN):
+    return f"UPLOAD {image} {taken} {radius}\n{detection_lines(tuple(places))}END"

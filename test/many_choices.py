@@ -3,7 +3,7 @@
 import random
 import time
 
-from harness import FIELD_COUNT, Client, make_field, running, upload, write_catalog
+from harness import FIELD, FIELD_COUNT, Client, running, upload, write_catalog
 
 MAX_SECONDS = 5
 
@@ -62,7 +62,7 @@ def check_galactic_center():
 def check_clumps(image_count, star_count, detection_count):
     """Fills a session with clumps, each of which has that many stars and detections at one place."""
     print(f"{image_count} images, in clumps of {star_count} stars and {detection_count} detections")
-    clumps = make_field()[: FIELD_COUNT // image_count // detection_count]
+    clumps = FIELD[: FIELD_COUNT // image_count // detection_count]
     images = [f"m{i}".rjust(64, "-") for i in range(image_count)]
     write_catalog("clumps.csv", clumps * star_count)
     with running("clumps.csv"):

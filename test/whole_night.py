@@ -3,7 +3,7 @@
 import random
 import time
 
-from harness import FIELD_COUNT, Client, make_field, running, upload, write_catalog
+from harness import FIELD, FIELD_COUNT, Client, running, upload, write_catalog
 
 REJECT_EACH = [f"REJECT m0 {i + 1}" for i in range(FIELD_COUNT)]
 
@@ -31,8 +31,8 @@ class Night:
         assert min(tries) <= self.upload_seconds, request
 
 
-def check_most_stars(field):
-    night = Night([field])
+def check_most_stars():
+    night = Night([FIELD])
     night.check("CURVE s0", "total=1")
     night.check("VARYING 1 1", f"total={FIELD_COUNT}")
     rows = [f"s{i} {11 + i % 2 * 2}.000 1 1 12.000 12.000 12.000" for i in range(FIELD_COUNT)]
@@ -78,11 +78,10 @@ def check_quickest_upload():
 
 def main():
     # The ids are in no order on the sky, and every reading is 1 magnitude from the catalog's.
-    field = make_field()
-    stars = random.Random(1).sample(field, FIELD_COUNT)
+    stars = random.Random(1).sample(FIELD, FIELD_COUNT)
     write_catalog("field.csv", stars, magnitudes=[11, 13])
     with running("field.csv"):
-        check_most_stars(field)
+        check_most_stars()
         check_most_images(stars)
         check_most_candidates(stars)
 
