@@ -1,5 +1,5 @@
 // Finds an image's brightness offset from its steady reference stars.
-import ./matching { Match, Matches }
+import ./matches as matching { Match, Matches }
 import ./stars { Magnitude, Measured }
 
 // With fewer, one bad reference couldn't be outvoted.

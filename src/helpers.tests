@@ -1,7 +1,7 @@
 // A small patch of sky for tests, along the equator, with places given in thousandths of a degree
 // from where right ascension wraps around. One such step is 3.6 arcseconds.
 import ./catalog { Catalog }
-import ./matching { Detection, Matches }
+import ./matches { Detection, Matches }
 import ./sky { Degrees, Position }
 import ./stars { Measured, Star }
 
@@ -24,5 +24,5 @@ pub fn match_nearby(
   max_candidates: Int = 1_000_000,
 ) -> Matches {
   catalog = Catalog(stars.map(star => Frozen.of(star)))
-  matching.match_detections(detections, 4, catalog, max_candidates)
+  matches.match_detections(detections, 4, catalog, max_candidates)
 }

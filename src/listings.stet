@@ -1,6 +1,6 @@
 // Lists some of an image's detections, as rows for a cursor.
 import ./calibration { Calibration }
-import ./matching { Match }
+import ./matches { Match }
 import ./rows
 import ./session { Image }
 import ./stars { Magnitude }

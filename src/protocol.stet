@@ -2,7 +2,7 @@
 import time
 import ./cursors { CursorId, PageSize }
 import ./listings { Listing, Threshold }
-import ./matching { Detection }
+import ./matches { Detection }
 import ./rejection { Rejection }
 import ./session { Upload }
 import ./sky { Arcseconds, Cone, Position, Radius }

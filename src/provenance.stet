@@ -3,11 +3,11 @@
 // along with the code. Nothing calls this code.
 import ./calibration
 import ./curves { Point }
-import ./matching { is_unrivaled }
 import ./session { Image, Session }
 import ./stars { Name }
 import ./state { Reading, ReadingKey, State }
 import ./submission
+import ./suitors { is_unrivaled }
 
 spec fn has_no_rival(image: Image, index: Int) -> Bool {
   is_unrivaled(image.matches.all.map(each => each.candidates.value), index)

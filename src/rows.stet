@@ -1,7 +1,7 @@
 // How results are written in replies. README.md describes the columns.
 import ./calibration { Calibration }
 import ./curves { Point }
-import ./matching { Match, Outcome, Status }
+import ./matches { Match, Outcome, Status }
 import ./session { Image }
 import ./sky { Position }
 import ./stars { Star }

@@ -1,7 +1,7 @@
 // Proves what CHOOSEALL, REJECTALL, RESET and RESTORE can never do to an image. Each lemma starts
 // from what `Client.run` claims of that request. Nothing calls this code.
 import ./calibration
-import ./matching { Matches }
+import ./matches { Matches }
 import ./sky { Radius }
 
 pub proof fn choose_all_overrides_nothing(

@@ -1,7 +1,7 @@
 // A student's uploaded images, which are private until they're committed.
 import ./calibration { Calibration, min_references }
 import ./catalog { Catalog }
-import ./matching { Decision, Detection, Matches, Outcome }
+import ./matches { Decision, Detection, Matches, Outcome }
 import ./rejection { Rejection }
 import ./sky { Radius }
 import ./stars { Name }
@@ -60,7 +60,7 @@ pub spec fn Session.differs_only_in_decision(
     if was.name == name {
       image.name == was.name
         and image.taken == was.taken
-        and matching.differ_only_in_decision(image.matches.all, was.matches.all, index)
+        and matches.differ_only_in_decision(image.matches.all, was.matches.all, index)
     } else {
       image == was
     }
@@ -115,7 +115,7 @@ pub fn Session.prepare(self, upload: Upload, catalog: Catalog) -> Image {
   Image {
     name: upload.name,
     taken: upload.taken,
-    matches: matching.match_detections(upload.detections, upload.radius, catalog, room),
+    matches: matches.match_detections(upload.detections, upload.radius, catalog, room),
   }
 }
 

@@ -1,6 +1,6 @@
 // Works out what a commit adds to the histories.
 import ./calibration { Calibrated, Calibration }
-import ./matching { Match, Matches }
+import ./matches { Match, Matches }
 import ./session { Image }
 import ./stars { Name }
 

@@ -7,7 +7,7 @@ import server/saved_state
 import server/slots
 import ./catalog { Catalog }
 import ./commands { Client }
-import ./matching { Detection }
+import ./matches { Detection }
 import ./protocol { Request }
 import ./rejection { Rejection }
 import ./room { Lease, Room }
