@@ -12,7 +12,7 @@ pub fn Matches.choose(edit self, index: Int, id: Str) {
   claim if succeeds {
     @all[index].decision is :chosen(star)
       and star.id == id
-      and differ_only_in_decision(@all, old @all, index)
+      and @differs_only_in_decision(old self, index)
   }
 
   claim if fails { identical(self, old self) }
@@ -32,7 +32,7 @@ pub fn Matches.choose(edit self, index: Int, id: Str) {
 pub fn Matches.reject(edit self, index: Int) {
   claim succeeds == (0 <= index < old @all.size)
   claim if succeeds {
-    @records_rejection(old self, index) and differ_only_in_decision(@all, old @all, index)
+    @records_rejection(old self, index) and @differs_only_in_decision(old self, index)
   }
 
   claim if fails { identical(self, old self) }
@@ -48,11 +48,13 @@ fn Matches.check_exists(self, index: Int) {
 }
 
 // ## Deciding by star
+// Each of these is one image's part of the request with the same name.
 
-// What `choose_sole_contender` found.
+// What `choose_all` found.
 pub type Outcome = chosen | held | crowded | absent
 
-pub fn Matches.choose_sole_contender(edit self, id: Str, radius: Radius?) -> Outcome {
+// Gives the star to its sole contender, unless a detection has it.
+pub fn Matches.choose_all(edit self, id: Str, radius: Radius?) -> Outcome {
   claim succeeds and @follow_choose_all(old self, id, radius)
 
   if @find_holder(id) is not none { return :held }
@@ -62,8 +64,8 @@ pub fn Matches.choose_sole_contender(edit self, id: Str, radius: Radius?) -> Out
   :chosen
 }
 
-// Returns whether a detection had the star.
-pub fn Matches.reject_holder(edit self, id: Str) -> Bool {
+// Rejects the detection that has the star. Returns whether there was one.
+pub fn Matches.reject_all(edit self, id: Str) -> Bool {
   claim succeeds and @follow_reject_all(old self, id)
 
   index = @find_holder(id) else return false

@@ -17,6 +17,15 @@ pub spec fn Matches.are_fresh_from(
   }
 }
 
+// The detections and their candidates are the same, whatever has been decided about them.
+spec fn Matches.has_same_detections(self, before: Matches) -> Bool {
+  @all.size == before.all.size and every i, each in @all {
+    each.detection == before.all[i].detection
+      and each.candidates == before.all[i].candidates
+      and each.is_clear == before.all[i].is_clear
+  }
+}
+
 // ## Deciding one detection
 
 // The detection is rejected after all the others, and remembers the star that it had. If it was
@@ -32,32 +41,17 @@ pub spec fn Matches.records_rejection(self, before: Matches, index: Int) -> Bool
     }
 }
 
-pub spec fn differ_only_in_decision(
-  after: [Frozen<Match>],
-  before: [Frozen<Match>],
-  index: Int,
-) -> Bool {
-  after.size == before.size and every i, each in after {
-    each.detection == before[i].detection
-      and each.candidates == before[i].candidates
-      and each.is_clear == before[i].is_clear
-      and (i == index or each.decision == before[i].decision)
-  }
+// Nothing has changed but the decision about this one detection.
+pub spec fn Matches.differs_only_in_decision(self, before: Matches, index: Int) -> Bool {
+  @has_same_detections(before)
+    and every i, each in @all { i == index or each.decision == before.all[i].decision }
 }
 
 // ## Deciding by star
 
-spec fn Matches.differ_only_in_decisions(self, before: Matches) -> Bool {
-  @all.size == before.all.size and every i, each in @all {
-    each.detection == before.all[i].detection
-      and each.candidates == before.all[i].candidates
-      and each.is_clear == before.all[i].is_clear
-  }
-}
-
 // The star goes to its sole contender, unless a detection had it. Nothing else changes.
 pub spec fn Matches.follow_choose_all(self, before: Matches, id: Str, radius: Radius?) -> Bool {
-  @differ_only_in_decisions(before) and every i, was in before.all {
+  @has_same_detections(before) and every i, was in before.all {
     is_sole_contender = every j, other in before.all {
       not other.holds(id) and other.is_contender(id, radius) == (j == i)
     }
@@ -72,14 +66,14 @@ pub spec fn Matches.follow_choose_all(self, before: Matches, id: Str, radius: Ra
 
 // The detection that had the star is rejected. Nothing else changes.
 pub spec fn Matches.follow_reject_all(self, before: Matches, id: Str) -> Bool {
-  @differ_only_in_decisions(before) and every i, was in before.all {
+  @has_same_detections(before) and every i, was in before.all {
     if was.holds(id) { @records_rejection(before, i) } else { @all[i].decision == was.decision }
   }
 }
 
 // The detections that have the star as a candidate are undecided. Nothing else changes.
 pub spec fn Matches.follow_reset(self, before: Matches, id: Str) -> Bool {
-  @differ_only_in_decisions(before) and every i, was in before.all {
+  @has_same_detections(before) and every i, was in before.all {
     @all[i].decision == if includes(was.candidates, id) { :undecided } else { was.decision }
   }
 }
@@ -87,7 +81,7 @@ pub spec fn Matches.follow_reset(self, before: Matches, id: Str) -> Bool {
 // The star goes back to the rejected detection that had it last, unless a detection has it. Nothing
 // else changes.
 pub spec fn Matches.follow_restore(self, before: Matches, id: Str) -> Bool {
-  @differ_only_in_decisions(before) and every i, was in before.all {
+  @has_same_detections(before) and every i, was in before.all {
     had_it_last = was.lost_at(id) is some(turn) and every other in before.all {
       not other.holds(id) and if other.lost_at(id) is some(other_turn) { other_turn <= turn }
     }

@@ -60,7 +60,7 @@ pub spec fn Session.differs_only_in_decision(
     if was.name == name {
       image.name == was.name
         and image.taken == was.taken
-        and matches.differ_only_in_decision(image.matches.all, was.matches.all, index)
+        and image.matches.differs_only_in_decision(was.matches, index)
     } else {
       image == was
     }
@@ -141,9 +141,7 @@ pub fn Session.choose_all(edit self, id: Name, radius: Radius?) -> List<Outcome>
   }
 
   var outcomes = List<Outcome>()
-  for edit image in @images {
-    outcomes.push(image.matches.choose_sole_contender(id, radius))
-  }
+  for edit image in @images { outcomes.push(image.matches.choose_all(id, radius)) }
 
   outcomes
 }
@@ -156,7 +154,7 @@ pub fn Session.reject_all(edit self, id: Name) -> Int {
 
   var count = 0
   for edit image in @images {
-    if image.matches.reject_holder(id) { count += 1 }
+    if image.matches.reject_all(id) { count += 1 }
   }
 
   count
