@@ -20,12 +20,12 @@ pub fn Matches.choose(edit self, index: Int, id: Str) {
   @check_exists(index)
   star = @all[index].candidates.first_where(candidate => candidate.id == id)
     else fail Rejection(:missing, "{id} isn't a candidate for that detection")
-  if @contested.get(id) is some(holder) and holder != index and @all[holder].holds(id) {
+  if @find_rival_holder(index, id) is some(holder) {
     fail Rejection(:taken, "detection {holder + 1} already has {id}")
   }
 
   @all[index].edit_value(each => each.decision = :chosen(star))
-  @contested.update(id, index)
+  @last_choices.record(id, index)
 }
 
 // Leaves a detection out of the calibration and the commit, until it's chosen, reset or restored.

@@ -3,7 +3,7 @@
 part matching, deciding, matches_spec
 
 import ./catalog { Catalog }
-import ./holders { Holders }
+import ./last_choices { LastChoices }
 import ./rejection { Rejection }
 import ./sky { Cone, Position, Radius }
 import ./stars { Measured, Star }
@@ -83,8 +83,8 @@ fn Match.is_within(self, radius: Radius?, star: Star) -> Bool {
 pub type Matches {
   pub readonly all: List<Frozen<Match>>,
   pub readonly candidate_count: Int,
-  // For each star that several detections could have, the only one that may have it now.
-  contested: Holders,
+  // This tracks the contested stars, which are those that several detections could have.
+  last_choices: LastChoices,
   last_turn: Int = 0,
 }
   // **One each.** Within one image, no star receives two detections.
@@ -99,12 +99,12 @@ pub type Matches {
   claim every i, each in @all {
     each.is_clear == is_unrivaled(@all.map(one => one.candidates.value), i)
   }
-  // `contested` has each star that two detections could have, and is right if either has it.
+  // Each contested star is tracked, and only the detection that it was last chosen for can have it.
   claim every id: Text {
     every i, each in @all {
       every j, rival in @all {
         if i != j and includes(each.candidates, id) and includes(rival.candidates, id) {
-          @contested.get(id) is some(holder) and if each.holds(id) { holder == i }
+          @last_choices.tracks(id) and if each.holds(id) { @last_choices.get(id) == i }
         }
       }
     }
@@ -120,5 +120,20 @@ pub type Matches {
 
 pub fn Matches.count(self, status: Status) -> Size { @all.count(each => each.status() == status) }
 
+// ## Who has a star
+// A request about a whole night asks once for each image, so it can look through them. CHOOSE may
+// be sent for every detection, so it can't. It only has to know about a contested star, and those
+// are tracked. Tracking the rest too would make every session take more memory.
+
 // Finds the detection that has this star, by looking through them all.
 pub fn Matches.find_holder(self, id: Str) -> Size? { @all.find_where(each => each.holds(id)) }
+
+// Finds the other detection that has one of this one's candidates, with no search.
+fn Matches.find_rival_holder(self, index: Size, id: Str) -> Size? {
+  proved require index < @all.size and includes(@all[index].candidates, id)
+  claim every i, other in @all { (result == i) == (i != index and other.holds(id)) }
+  claim if result is some(holder) { holder < @all.size }
+
+  last = try @last_choices.get(id)
+  if last != index and @all[last].holds(id) { last } else { none }
+}

@@ -21,7 +21,7 @@ pub fn match_detections(
   Matches {
     all,
     candidate_count: candidates.sum(found => found.size),
-    contested: Holders(find_contested(suitors)),
+    last_choices: LastChoices(find_contested(suitors)),
   }
 }
 
