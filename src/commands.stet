@@ -6,13 +6,14 @@ import server/listener
 import server/rules
 import server/saved_state { Database }
 import ./catalog { Catalog }
+import ./costs { cost_to_commit, size_in_histories }
 import ./cursors { Cursors, Source }
 import ./curves
 import ./history { History }
 import ./listings
 import ./protocol { Request }
 import ./rejection { Rejection }
-import ./room { Account, Room, cost_to_commit }
+import ./room { Account, Room }
 import ./rows
 import ./session { Session }
 import ./stars { Name }
@@ -280,7 +281,7 @@ fn Client.commit(edit self) -> Text {
   undecided = @session.images.sum(image => image.matches.count(:ambiguous))
   @session = Session()
   Room.release_all(@account)
-  Room.grow_histories(submissions.sum(each => room.size_in_histories(@student, each)))
+  Room.grow_histories(submissions.sum(each => size_in_histories(@student, each)))
   "OK images={submissions.size} readings={readings} undecided={undecided}"
 }
 

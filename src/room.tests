@@ -1,6 +1,8 @@
 import ./calibration { Calibration }
+import ./costs { size_in_histories }
+import ./stars { Name }
 import ./state { empty_state }
-import ./submission { Accepted }
+import ./submission { Accepted, Submission }
 
 test "after a restart, the histories count for as much as their commits did" {
   submitted = Submission {

@@ -10,7 +10,7 @@ import ./commands { Client }
 import ./matches { Detection }
 import ./protocol { Request }
 import ./rejection { Rejection }
-import ./room { Lease, Room }
+import ./room { Room }
 import ./session
 import ./stars { Name }
 import ./state { State }
@@ -64,7 +64,7 @@ fn serve_student(edit connection: listener.Connection, student: Name, catalog: C
 
   connection.idle_timeout = idle_timeout_after_login
   send_reply(edit connection, "OK {student}")
-  lease = Lease()
+  lease = Room.open_account()
   var client = Client(student, lease.account)
   loop {
     line = wait_for_request(edit connection)
