@@ -1,24 +1,22 @@
 // Carries out one client's requests.
-import cores
-import error
 import tasks
-import server/listener
-import server/rules
 import server/saved_state { Database }
 import ./catalog { Catalog }
 import ./costs { cost_to_commit, size_in_histories }
 import ./cursors { Cursors, Source }
 import ./curves
 import ./history { History }
+import ./isolation { compute, short_of_memory }
 import ./listings
 import ./protocol { Request }
 import ./rejection { Rejection }
 import ./room { Account, Room }
 import ./rows
+import ./saving { save }
 import ./session { Session }
 import ./stars { Name }
 import ./state { State, database }
-import ./submission { Submission }
+import ./submission
 import ./variations
 
 // All that a connection remembers. No other connection can reach it.
@@ -31,8 +29,7 @@ pub type Client {
 
 pub fn Client.new(student: Name, account: Account) -> Client { Client { student, account } }
 
-// Calls `run`. Saving a commit takes much memory, and can't be done in `compute`. So a commit gets
-// its own task and a copy of the client, and running out of memory ends only that task.
+// Calls `run`. A commit may be stopped partway through, so it works on a copy of the client.
 pub fn Client.reply_to(edit self, request: Request, now: Moment, catalog: Catalog) -> Text {
   claim before Client.run(client, asked, at, _) {
     identical(client, old self) and asked == request and at == now
@@ -45,13 +42,10 @@ pub fn Client.reply_to(edit self, request: Request, now: Moment, catalog: Catalo
   }
 
   if request is not :commit { return @run(request, now, catalog) }
-  (reply, emptied) = tasks.isolated(count_frozen: false, () => {
+  (reply, emptied) = isolation.run_commit(() => {
     var draft = copy self
     (draft.run(request, now, catalog), draft)
-  }) catch tasks.StopReport(report) {
-    if report.reason is :memory { fail not_confirmed(may_be_saved: report.had_side_effect) }
-    fail listener.EndReason.stopped(report.reason)
-  }
+  })
 
   self = emptied
   reply
@@ -232,28 +226,6 @@ pub fn Client.run(edit self, request: Request, now: Moment, catalog: Catalog) ->
   }
 }
 
-// The largest upload takes 6 s in a field of a million stars to the square degree.
-const work_limits = tasks.Limits { cpu: :total(30s) }
-
-// Runs work that may be long or large, without holding up other clients. If memory or time runs
-// out, only this request fails, and the session is kept.
-fn compute<T: Copy + Owned>(work: pure fn() -> T fails Rejection) -> Frozen<T> {
-  result = tasks.isolated(
-    limits: work_limits,
-    () => cores.compute(() => Frozen.of(work())),
-  ) catch tasks.StopReport(report) {
-    match report.reason {
-      :memory => fail short_of_memory()
-      :cpu => fail Rejection(:limit, "that took too long, so try a smaller radius")
-      :panic | :canceled | :shutdown => fail listener.EndReason.stopped(report.reason)
-    }
-  }
-
-  result else fail listener.EndReason.aborted
-}
-
-fn short_of_memory() -> Rejection { Rejection(:down, "the server is short of memory") }
-
 fn no_such_star(id: Name) -> Rejection { Rejection(:missing, "the catalog has no star {id}") }
 
 fn check_in_catalog(id: Name, catalog: Catalog) {
@@ -283,31 +255,6 @@ fn Client.commit(edit self) -> Text {
   Room.release_all(@account)
   Room.grow_histories(submissions.sum(each => size_in_histories(@student, each)))
   "OK images={submissions.size} readings={readings} undecided={undecided}"
-}
-
-fn save(student: Name, submissions: [Submission]) {
-  claim before State.commit(_, name, saved) { name == student and saved == submissions }
-
-  // It's all one change, which the store saves whole or not at all.
-  claim Database.change.calls.size == 1
-  claim succeeds == (Database.change returned _)
-  claim if succeeds { State.commit returned _ }
-
-  database.change(
-    rules.no_caller(),
-    (state, _) => state.commit(student, submissions),
-  ) catch error.Error(e) {
-    Log.line("can't save a commit: {e}")
-    fail not_confirmed(may_be_saved: not e.had_no_effect())
-  }
-}
-
-fn not_confirmed(may_be_saved: Bool) -> Rejection {
-  if may_be_saved {
-    Rejection(:unsure, "it may have been saved, and it's safe to try again")
-  } else {
-    Rejection(:down, "nothing was saved, so try again later")
-  }
 }
 
 fn Client.open_cursor(edit self, take source: Source) -> Text {

@@ -12,13 +12,14 @@ import server/saved_state
 import ./catalog { Catalog }
 import ./commands
 import ./room { Ledger, Room }
+import ./saving
 import ./state { database }
 import ./talk
 import ./tokens { load_tokens }
 
 // There's just one way to write to the histories, so the claims along it cover all that's saved.
-claim never uses saved_state.Database.change except [commands.save]
-claim never uses commands.save except [commands.Client.commit]
+claim never uses saved_state.Database.change except [saving.save]
+claim never uses saving.save except [commands.Client.commit]
 claim never uses saved_state.Database.write
 
 data Options is cli.Cli {
