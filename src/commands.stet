@@ -2,18 +2,18 @@
 import tasks
 import server/saved_state { Database }
 import ./catalog { Catalog }
-import ./costs { cost_to_commit, size_in_histories }
 import ./cursors { Cursors, Source }
 import ./curves
 import ./history { History }
-import ./isolation { compute, short_of_memory }
+import ./isolation { compute }
 import ./listings
 import ./protocol { Request }
 import ./rejection { Rejection }
+import ./reservation { Reservation }
 import ./room { Account, Room }
 import ./rows
 import ./saving { save }
-import ./session { Session }
+import ./session { Session, Upload }
 import ./stars { Name }
 import ./state { State, database }
 import ./submission
@@ -22,12 +22,14 @@ import ./variations
 // All that a connection remembers. No other connection can reach it.
 pub type Client {
   student: Name,
-  account: Account,
+  reservation: Reservation,
   session: Session = Session(),
   cursors: Cursors = Cursors(),
 }
 
-pub fn Client.new(student: Name, account: Account) -> Client { Client { student, account } }
+pub fn Client.new(student: Name, account: Account) -> Client {
+  Client { student, reservation: Reservation { account, student } }
+}
 
 // Calls `run`. A commit may be stopped partway through, so it works on a copy of the client.
 pub fn Client.reply_to(edit self, request: Request, now: Moment, catalog: Catalog) -> Text {
@@ -61,6 +63,16 @@ pub fn Client.run(edit self, request: Request, now: Moment, catalog: Catalog) ->
   claim never uses Log except [save]
   claim before save(_, _) { request is :commit }
 
+  // **Room.** A session's images and the room that's kept for them only ever change together.
+  claim never uses Room except [
+    Reservation.add_image,
+    Reservation.discard_image,
+    Reservation.finish_commit,
+  ]
+  claim never uses Session.add except [Reservation.add_image]
+  claim never uses Session.discard except [Reservation.discard_image]
+  claim never uses Session.clear except [Reservation.finish_commit]
+
   claim @student == old @student
   claim before State.commit(_, student, _) { student == old @student }
   claim if succeeds and request is :commit {
@@ -69,9 +81,7 @@ pub fn Client.run(edit self, request: Request, now: Moment, catalog: Catalog) ->
 
   // **Uploads.** An upload adds one image, matched from its own detections at its own radius.
   claim if succeeds and request is :upload(upload) {
-    @session.images.last() is some(image)
-      and image.is_fresh_from(upload, catalog)
-      and @session.images == (old @session).images + [image]
+    @session.adds_upload(old @session, upload, catalog)
   }
 
   // **Times.** No request adds an image whose time is more than 10 minutes after the clock.
@@ -150,20 +160,7 @@ pub fn Client.run(edit self, request: Request, now: Moment, catalog: Catalog) ->
       found = compute(() => catalog.search(cone))
       @open_cursor(:search(cone.center, found))
     }
-    :upload(upload) => {
-      database.state().check_not_committed(@student, upload.taken, upload.name)
-      upload.check_not_in_future(now)
-      prepared = compute(() => @session.prepare(upload, catalog))
-      if not Room.try_reserve(@account, cost_to_commit(@student, prepared)) {
-        fail short_of_memory()
-      }
-
-      image = prepared.into_owned()
-      reply = "OK {rows.summary(image)}"
-      prove image.name == upload.name  // `prepare` found that this name is free.
-      @session.add(image)
-      reply
-    }
+    :upload(upload) => @upload(upload, now, catalog)
     :images =>
       @open_cursor(:written(compute(() => @session.images.map(image => rows.summary(image)))))
     :list(name, listing) =>
@@ -204,8 +201,7 @@ pub fn Client.run(edit self, request: Request, now: Moment, catalog: Catalog) ->
       "OK restored={count}"
     }
     :discard(name) => {
-      Room.release(@account, cost_to_commit(@student, @session.image(name)))
-      @session.discard(name)
+      @reservation.discard_image(edit @session, name)
       "OK"
     }
     :commit => @commit()
@@ -232,6 +228,21 @@ fn check_in_catalog(id: Name, catalog: Catalog) {
   if catalog.star(id) is none { fail no_such_star(id) }
 }
 
+fn Client.upload(edit self, upload: Upload, now: Moment, catalog: Catalog) -> Text {
+  claim if succeeds {
+    @session.adds_upload(old @session, upload, catalog) and upload.taken - now <= 10m
+  }
+
+  claim if fails { identical(self, old self) }
+
+  database.state().check_not_committed(@student, upload.taken, upload.name)
+  upload.check_not_in_future(now)
+  prepared = compute(() => @session.prepare(upload, catalog))
+  prove prepared.name == upload.name  // `prepare` found that this name is free.
+  @reservation.add_image(edit @session, prepared)
+  "OK {rows.summary(@session.images[@session.images.size - 1])}"
+}
+
 // The session is emptied only once its readings are on disk.
 fn Client.commit(edit self) -> Text {
   // **Saving.** What's saved is this session's images, all of them, under this student's name.
@@ -251,9 +262,7 @@ fn Client.commit(edit self) -> Text {
 
   readings = submissions.sum(each => each.readings.size)
   undecided = @session.images.sum(image => image.matches.count(:ambiguous))
-  @session = Session()
-  Room.release_all(@account)
-  Room.grow_histories(submissions.sum(each => size_in_histories(@student, each)))
+  @reservation.finish_commit(edit @session, submissions)
   "OK images={submissions.size} readings={readings} undecided={undecided}"
 }
 

@@ -43,6 +43,13 @@ pub spec fn Session.has(self, name: Name) -> Bool {
   any image in @images { image.name == name }
 }
 
+// There's one more image, matched from the upload's own detections at its own radius.
+pub spec fn Session.adds_upload(self, before: Session, upload: Upload, catalog: Catalog) -> Bool {
+  @images.last() is some(image)
+    and image.is_fresh_from(upload, catalog)
+    and @images == before.images + [image]
+}
+
 // What's been decided about one detection, or none if there's no such detection.
 pub spec fn Session.decision(self, name: Name, index: Int) -> Decision? {
   image = try @images.first_where(each => each.name == name)
@@ -130,6 +137,8 @@ pub fn Session.add(edit self, take image: Image) {
 }
 
 pub fn Session.discard(edit self, name: Name) { _ = @images.remove(@index_of(name)) }
+
+pub fn Session.clear(edit self) { @images = [] }
 
 // ## Deciding by star
 // These work in place, where they need next to no memory. A copy of the session would need much.
