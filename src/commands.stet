@@ -2,7 +2,8 @@
 import tasks
 import server/saved_state { Database }
 import ./catalog { Catalog }
-import ./cursors { Cursors, Source }
+import ./commands_spec { follows_request }
+import ./cursors { Cursors, Page, Source }
 import ./curves
 import ./history { History }
 import ./isolation { compute }
@@ -79,10 +80,8 @@ pub fn Client.run(edit self, request: Request, now: Moment, catalog: Catalog) ->
     Client.commit returned _ and @session.images.is_empty()
   }
 
-  // **Uploads.** An upload adds one image, matched from its own detections at its own radius.
-  claim if succeeds and request is :upload(upload) {
-    @session.adds_upload(old @session, upload, catalog)
-  }
+  // **Requests.** Each does just what it says to the session, and most do nothing.
+  claim if succeeds { follows_request(@session, old @session, request, catalog) }
 
   // **Times.** No request adds an image whose time is more than 10 minutes after the clock.
   claim every image in @session.images {
@@ -91,59 +90,6 @@ pub fn Client.run(edit self, request: Request, now: Moment, catalog: Catalog) ->
     } or image.taken - now <= 10m
   }
 
-  // **Decisions.** A detection is decided only by a request that names it or one of its
-  // candidates, and as that one says.
-  claim if succeeds and request is :choose(name, number, id) {
-    @session.decision(name, number - 1) is some(:chosen(star))
-      and star.id == id
-      and @session.differs_only_in_decision(old @session, name, number - 1)
-  }
-
-  claim if succeeds and request is :reject(name, number) {
-    @session.decision(name, number - 1) is some(:rejected(_, _))
-      and @session.records_rejection(old @session, name, number - 1)
-      and @session.differs_only_in_decision(old @session, name, number - 1)
-  }
-
-  claim if succeeds and request is :choose_all(id, radius) {
-    @session.has_same_images(old @session) and every i, was in (old @session).images {
-      @session.images[i].matches.follow_choose_all(was.matches, id, radius)
-    }
-  }
-
-  claim if succeeds and request is :reject_all(id) {
-    @session.has_same_images(old @session) and every i, was in (old @session).images {
-      @session.images[i].matches.follow_reject_all(was.matches, id)
-    }
-  }
-
-  claim if succeeds and request is :reset(id) {
-    @session.has_same_images(old @session) and every i, was in (old @session).images {
-      @session.images[i].matches.follow_reset(was.matches, id)
-    }
-  }
-
-  claim if succeeds and request is :restore(id) {
-    @session.has_same_images(old @session) and every i, was in (old @session).images {
-      @session.images[i].matches.follow_restore(was.matches, id)
-    }
-  }
-
-  claim if succeeds and request is :discard(name) {
-    @session.images == (old @session).images.filter(image => image.name != name)
-  }
-
-  claim request is :upload(_)
-      | :choose(_, _, _)
-      | :reject(_, _)
-      | :choose_all(_, _)
-      | :reject_all(_)
-      | :reset(_)
-      | :restore(_)
-      | :discard(_)
-      | :commit
-    or identical(@session, old @session)
-
   // **Curves.** A curve is of the star that was asked for, in this session.
   claim before curves.curve(shown, id) { request == :curve(id) and identical(shown, old @session) }
 
@@ -151,22 +97,16 @@ pub fn Client.run(edit self, request: Request, now: Moment, catalog: Catalog) ->
   claim if fails { identical(self, old self) }
   claim if fails { Database.change never returned _ }
 
+  if required_star(request) is some(id) and catalog.star(id) is none { fail no_such_star(id) }
   match request {
-    :star(id) => {
-      star = catalog.star(id) else fail no_such_star(id)
-      "OK {rows.star(star)}"
-    }
-    :cone(cone) => {
-      found = compute(() => catalog.search(cone))
-      @open_cursor(:search(cone.center, found))
-    }
+    :star(id) => "OK {rows.star(catalog.star(id) else fail no_such_star(id))}"
+    :cone(cone) => @open_cursor(:search(cone.center, compute(() => catalog.search(cone))))
     :upload(upload) => @upload(upload, now, catalog)
     :images =>
       @open_cursor(:written(compute(() => @session.images.map(image => rows.summary(image)))))
     :list(name, listing) =>
       @open_cursor(:written(compute(() => listings.list(@session.image(name), listing))))
     :curve(id) => {
-      check_in_catalog(id, catalog)
       lines = compute(() => curves.curve(@session, id).map(point => rows.point(point)))
       @open_cursor(:written(lines))
     }
@@ -180,41 +120,17 @@ pub fn Client.run(edit self, request: Request, now: Moment, catalog: Catalog) ->
       @session.matches_to_edit(name).reject(number - 1)
       "OK"
     }
-    :choose_all(id, radius) => {
-      check_in_catalog(id, catalog)
-      outcomes = @session.choose_all(id, radius)
-      "OK {rows.outcomes(outcomes)}"
-    }
-    :reject_all(id) => {
-      check_in_catalog(id, catalog)
-      count = @session.reject_all(id)
-      "OK rejected={count}"
-    }
-    :reset(id) => {
-      check_in_catalog(id, catalog)
-      count = @session.reset(id)
-      "OK reset={count}"
-    }
-    :restore(id) => {
-      check_in_catalog(id, catalog)
-      count = @session.restore(id)
-      "OK restored={count}"
-    }
+    :choose_all(id, radius) => "OK {rows.outcomes(@session.choose_all(id, radius))}"
+    :reject_all(id) => "OK rejected={@session.reject_all(id)}"
+    :reset(id) => "OK reset={@session.reset(id)}"
+    :restore(id) => "OK restored={@session.restore(id)}"
     :discard(name) => {
       @reservation.discard_image(edit @session, name)
       "OK"
     }
     :commit => @commit()
-    :history(id) => {
-      // A star keeps its history if a later catalog leaves it out.
-      readings = History(database.state(), id)
-      if readings.size == 0 and catalog.star(id) is none { fail no_such_star(id) }
-      @open_cursor(:history(readings))
-    }
-    :fetch(id, size) => {
-      page = @cursors.fetch(id, size, database.state())
-      with_rows("OK rows={page.lines.size} left={page.rows_left}", page.lines)
-    }
+    :history(id) => @open_cursor(:history(find_history(id, catalog)))
+    :fetch(id, size) => page_reply(@cursors.fetch(id, size, database.state()))
     :close(id) => {
       @cursors.close(id)
       "OK"
@@ -222,10 +138,21 @@ pub fn Client.run(edit self, request: Request, now: Moment, catalog: Catalog) ->
   }
 }
 
+// The star that a request about a whole night names, which has to be in the catalog.
+fn required_star(request: Request) -> Name? {
+  match request {
+    :curve(id) | :choose_all(id, _) | :reject_all(id) | :reset(id) | :restore(id) => id
+    else => none
+  }
+}
+
 fn no_such_star(id: Name) -> Rejection { Rejection(:missing, "the catalog has no star {id}") }
 
-fn check_in_catalog(id: Name, catalog: Catalog) {
-  if catalog.star(id) is none { fail no_such_star(id) }
+// A star keeps its history if a later catalog leaves it out.
+fn find_history(id: Name, catalog: Catalog) -> History {
+  readings = History(database.state(), id)
+  if readings.size == 0 and catalog.star(id) is none { fail no_such_star(id) }
+  readings
 }
 
 fn Client.upload(edit self, upload: Upload, now: Moment, catalog: Catalog) -> Text {
@@ -271,8 +198,8 @@ fn Client.open_cursor(edit self, take source: Source) -> Text {
   "OK cursor={@cursors.add(source)} total={total}"
 }
 
-fn with_rows(status: Str, lines: [Text]) -> Text {
-  var reply: Text = status
-  for line in lines { reply.add("\n{line}") }
+fn page_reply(page: Page) -> Text {
+  var reply: Text = "OK rows={page.lines.size} left={page.rows_left}"
+  for line in page.lines { reply.add("\n{line}") }
   reply
 }
