@@ -39,16 +39,7 @@ fn vote(each: Match) -> Offset? {
 
 // Has one vote for each reference, in thousandths of a magnitude.
 pub fn votes(matches: Matches) -> List<Int> {
-  // **References.** Only a clear match to a steady star has a say.
-  claim result.size == matches.all.count(each => is_reference(each))
-  claim every units in result {
-    any each in matches.all {
-      is_reference(each)
-        and each.detection.magnitude.units + units == each.candidates[0].magnitude.units
-    }
-  }
-
-  // Each has just one say, so an offset gets as many votes as there are references that ask for it.
+  // **References.** Only a clear match to a steady star has a say, and each has just one.
   claim result == references(matches).map(each => shortfall(each))
 
   matches.all.filter_map(each => vote(each)?.units)

@@ -6,7 +6,10 @@ import ./stars { Name }
 // One reading of the star. It has no magnitude if its image can't be calibrated.
 pub data Point { taken: Moment, image: Name, index: Size, magnitude: Calibrated?, was_chosen: Bool }
 
-// Returns the star's readings, oldest first, and then by the image's name.
+// A star's readings go oldest first, and then by the image's name.
+pub fn reading_order(taken: Moment, image: Str) -> (Moment, Str) { (taken, image) }
+
+// Returns the star's readings, in order.
 pub fn curve(session: Session, id: Name) -> List<Point> {
   claim is_permutation(result, session.images.filter_map(image => point_in(image, id)))
 
@@ -16,7 +19,7 @@ pub fn curve(session: Session, id: Name) -> List<Point> {
   }
 
   var points = session.images.filter_map(image => point_in(image, id))
-  points.sort_by(point => (point.taken, point.image[..]))
+  points.sort_by(point => reading_order(point.taken, point.image))
   points
 }
 

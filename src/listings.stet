@@ -1,5 +1,5 @@
 // Lists some of an image's detections, as rows for a cursor.
-import ./calibration { Calibration }
+import ./calibration { Calibration, calibrate }
 import ./matches { Match }
 import ./rows
 import ./session { Image }
@@ -16,22 +16,22 @@ pub fn list(image: Image, listing: Listing) -> List<Text> {
     :unmatched => rows_where(image, each => each.status() is :unmatched)
     :rejected => rows_where(image, each => each.status() is :rejected)
     :changed(threshold) => {
-      calibrated = image.calibration()
-      rows_where(image, each => has_changed(each, calibrated, threshold))
+      calibration = image.calibration()
+      rows_where(image, each => has_changed(each, calibration, threshold))
     }
   }
 }
 
-fn has_changed(each: Match, calibrated: Calibration, threshold: Threshold) -> Bool {
+fn has_changed(each: Match, calibration: Calibration, threshold: Threshold) -> Bool {
   star = each.accepted_star() else return false
-  (calibrated.apply(each.detection.magnitude) - star.magnitude).abs() >= threshold
+  (calibration.apply(each.detection.magnitude) - star.magnitude).abs() >= threshold
 }
 
 fn rows_where(image: Image, is_listed: fn(Match) -> Bool) -> List<Text> {
-  calibrated = calibration.calibrate(image.matches)
+  calibration = calibrate(image.matches)
   var lines = List<Text>()
   for index, each in image.matches.all {
-    if is_listed(each) { lines.push(rows.detection(index + 1, each, calibrated)) }
+    if is_listed(each) { lines.push(rows.detection(index + 1, each, calibration)) }
   }
 
   lines

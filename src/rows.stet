@@ -1,5 +1,5 @@
 // How results are written in replies. README.md describes the columns.
-import ./calibration { Calibration }
+import ./calibration { Calibration, calibrate, votes }
 import ./curves { Point }
 import ./matches { Match, Outcome, Status }
 import ./session { Image }
@@ -17,9 +17,9 @@ pub fn found_star(found: Star, center: Position) -> Text {
 }
 
 // Shows the detection's accepted star, or else all of its candidates.
-pub fn detection(number: Int, each: Match, calibrated: Calibration?) -> Text {
+pub fn detection(number: Int, each: Match, calibration: Calibration?) -> Text {
   position = each.detection.position
-  magnitude = calibrated.map(it => it.apply(each.detection.magnitude).text()) else "-"
+  magnitude = calibration.map(it => it.apply(each.detection.magnitude).text()) else "-"
   shown: List<Frozen<Star>> = if each.accepted_star() is some(one) {
     [one]
   } else {
@@ -38,8 +38,8 @@ pub fn summary(image: Image) -> Text {
   var line = "image={image.name} taken={image.taken} detections={image.matches.all.size}"
   for status in Status.all { line.add(" {status.name}={image.matches.count(status)}") }
 
-  line.add(" references={calibration.votes(image.matches).size}")
-  match calibration.calibrate(image.matches) {
+  line.add(" references={votes(image.matches).size}")
+  match calibrate(image.matches) {
     some(found) => "{line} offset={found.offset} scatter={found.scatter}"
     none => "{line} offset=- scatter=-"
   }

@@ -118,11 +118,11 @@ pub fn Session.prepare(self, upload: Upload, catalog: Catalog) -> Image {
     fail too_many_detections()
   }
 
-  room = max_candidates - @images.sum(image => image.matches.candidate_count)
+  candidates_left = max_candidates - @images.sum(image => image.matches.candidate_count)
   Image {
     name: upload.name,
     taken: upload.taken,
-    matches: matches.match_detections(upload.detections, upload.radius, catalog, room),
+    matches: matches.match_detections(upload.detections, upload.radius, catalog, candidates_left),
   }
 }
 

@@ -1,5 +1,5 @@
 // Works out what a commit adds to the histories.
-import ./calibration { Calibrated, Calibration }
+import ./calibration { Calibrated, Calibration, calibrate }
 import ./matches { Match, Matches }
 import ./session { Image }
 import ./stars { Name }
@@ -16,10 +16,10 @@ pub data Submission {
 
 // Fails if the image isn't calibrated.
 pub fn submit(image: Image) -> Submission {
-  claim succeeds == (calibration.calibrate(image.matches) is not none)
+  claim succeeds == (calibrate(image.matches) is not none)
   claim if succeeds { result.image == image.name and result.taken == image.taken }
   claim if succeeds {
-    calibration.calibrate(image.matches) == result.calibration
+    calibrate(image.matches) == result.calibration
       and result.readings == image.matches.all.filter_map(each => accept(each, result.calibration))
   }
 
@@ -30,16 +30,16 @@ pub fn submit(image: Image) -> Submission {
     }
   }
 
-  calibrated = image.calibration()
+  calibration = image.calibration()
   Submission {
     image: image.name,
     taken: image.taken,
-    calibration: calibrated,
-    readings: image.matches.all.filter_map(each => accept(each, calibrated)),
+    calibration,
+    readings: image.matches.all.filter_map(each => accept(each, calibration)),
   }
 }
 
-fn accept(each: Match, calibrated: Calibration) -> Accepted? {
+fn accept(each: Match, calibration: Calibration) -> Accepted? {
   // **Choices.** A detection that isn't a clear match goes only to the star that was chosen for it.
   claim if result is some(reading) and not each.is_clear {
     each.decision is :chosen(star) and reading.star == star.id
@@ -49,14 +49,14 @@ fn accept(each: Match, calibrated: Calibration) -> Accepted? {
   claim (result is none)
     == (each.decision is :rejected(_, _) or (each.decision is :undecided and not each.is_clear))
   claim if result is some(reading) {
-    reading.magnitude == each.detection.magnitude + calibrated.offset
+    reading.magnitude == each.detection.magnitude + calibration.offset
       and reading.was_chosen == not each.is_clear
   }
 
   star = try each.accepted_star()
   Accepted {
     star: star.id,
-    magnitude: calibrated.apply(each.detection.magnitude),
+    magnitude: calibration.apply(each.detection.magnitude),
     was_chosen: not each.is_clear,
   }
 }

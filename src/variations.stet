@@ -1,5 +1,6 @@
 // Finds the stars that stay brighter or fainter than the catalog for several readings in a row.
-import ./calibration
+import ./calibration { calibrate, median }
+import ./curves { reading_order }
 import ./listings { Threshold }
 import ./session { Session }
 import ./stars { Magnitude, Star }
@@ -38,15 +39,15 @@ data Series { star: Frozen<Star>, magnitudes: List<Int> = [] }
 fn series_by_star(session: Session) -> Map<Text, Series> {
   images = session.images
   var order = List.filled_by(images.size, i => i)
-  order.sort_by(i => (images[i].taken, images[i].name[..]))
+  order.sort_by(i => reading_order(images[i].taken, images[i].name))
 
   var by_star = Map<Text, Series>()
   for i in order {
-    calibrated = calibration.calibrate(images[i].matches) else continue
+    calibration = calibrate(images[i].matches) else continue
     for each in images[i].matches.all {
       star = each.accepted_star() else continue
       edit series = by_star.get_or_insert_by(star.id, () => Series { star })
-      series.magnitudes.push(calibrated.apply(each.detection.magnitude).units)
+      series.magnitudes.push(calibration.apply(each.detection.magnitude).units)
     }
   }
 
@@ -60,7 +61,7 @@ fn Series.variation(self, run: Int) -> Variation {
     readings: sorted.size,
     longest_run: run,
     brightest: Magnitude.units(sorted[0]),
-    median: Magnitude.units(calibration.median(sorted)),
+    median: Magnitude.units(median(sorted)),
     faintest: Magnitude.units(sorted[sorted.size - 1]),
   }
 }
