@@ -19,6 +19,10 @@ pub fn curve(session: Session, id: Name) -> List<Point> {
   }
 
   var points = session.images.filter_map(image => point_in(image, id))
+  prove every i, point in points {
+    every j in 0..i { points[j].image != point.image }
+  }
+
   points.sort_by(point => reading_order(point.taken, point.image))
   points
 }
