@@ -146,7 +146,7 @@ The compiler proves these rules for every input. They're about what the server d
 - **Times.** No image enters a session with a time more than 10 minutes ahead of the clock.
 - **Choosing.** `CHOOSE` decides only the detection that it names. In each image where no detection has the star, `CHOOSEALL` gives it to the sole contender, if there is one. It changes nothing else, so it never alters a clear match, a choice, a rejection or an offset.
 - **Rejecting.** `REJECT` rejects only the detection that it names, and `REJECTALL` rejects exactly those that have the star. Both record the star that a detection had, and rejecting it again changes nothing.
-- **Undoing.** `RESET` leaves undecided all the detections that have the star as a candidate. In each image where no detection has the star, `RESTORE` gives it back to the last one that was rejected while it had it. Neither changes any other detection. Straight after a `REJECTALL`, `RESTORE` brings back all of that star's readings, each matched or chosen as before.
+- **Undoing.** `RESET` leaves undecided all the detections that have the star as a candidate. In each image where no detection has the star, `RESTORE` gives it back to the rejected detection that had it last, if there is one. Neither changes any other detection. Straight after a `REJECTALL`, `RESTORE` brings back all of that star's readings, each matched or chosen as before.
 - **Other requests.** No other request changes a decision. A refused request leaves the session and the cursors as they were, and no save was confirmed for it. After `ERR unsure`, a commit may have been saved all the same.
 - **Curves and runs.** A star's curve has each reading that a successful commit would then add to its history, just once and with the same magnitude and mark, and has no others. The longest run in a list of magnitudes is measured correctly.
 - **What a commit adds.** It adds exactly the clear matches that aren't rejected and the chosen detections, each to its own star's history. Each has its measured magnitude plus the offset, and is marked as chosen exactly if it was ambiguous. No earlier reading is altered or removed.
